@@ -1,0 +1,2 @@
+// Wears a simulated gearbox, and carries the particles through its oil passages, to show which
+// damage reaches a magnetic plug and which hides in the filter.
