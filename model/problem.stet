@@ -1,0 +1,26 @@
+// What a call can fail with. A broken `where` would abort the C program, so the caller's records
+// have plain numbers, and a bad one comes back as a Problem that names its field.
+
+pub table Fault      | subject: Str? | explanation: Str {
+  part_kind          | "part"        | "a gear needs at least one mesh, and a bearing at least one roller"
+  part_rpm           | "part"        | "rpm must be from 0 to 1e9"
+  part_wear          | "part"        | "wear must be a curve of rates from 0 to 1e9"
+  part_load_exponent | "part"        | "load_exponent must be above 0 and at most 20"
+  part_damage        | "part"        | "initial_mm2 must be from 0 to 1e9, and failure_mm2 from 1e-9 to 1e9"
+  part_flakes        | "part"        | "flakes needs an entry, with each size_um from 1 and each share from 1e-9, up to 1e9"
+}
+
+pub data Problem {
+  fault: Fault,
+  // The position of the item at fault in its list. It's 0 if the fault isn't about an item.
+  index: Int = 0,
+}
+
+export fn Problem.message(self) -> Text {
+  subject = @fault.subject else return @fault.explanation
+  "{subject} {@index}: {@fault.explanation}"
+}
+
+pub fn insist(is_valid: Bool, fault: Fault, index: Int = 0) {
+  if not is_valid { fail Problem { fault, index } }
+}

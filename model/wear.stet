@@ -1,0 +1,113 @@
+// How a gear's or a bearing's surface is damaged, and when it sheds a flake.
+
+import math { pi }
+import ./curve { Point, is_amount, is_curve, is_positive, value_at }
+import ./problem { insist }
+
+// A gear holds how many other gears it meshes with, and a bearing how many rollers it has.
+pub type Kind = gear(Int) | bearing(Int)
+
+// One size of flake that a part sheds. The worn area is divided in proportion to the shares.
+pub data FlakeSize { size_um: Int, share: F64 }
+
+pub data Part {
+  kind: Kind,
+  // At rated speed.
+  rpm: F64,
+  // x is the damage in mm², and y its growth in mm² per million load cycles at rated torque.
+  wear: List<Point>,
+  // Growth goes as the torque to this power.
+  load_exponent: F64,
+  // The damage at the start, which sheds nothing itself.
+  initial_mm2: F64,
+  // The damage at which the part counts as failed.
+  failure_mm2: F64,
+  flakes: List<FlakeSize>,
+}
+
+const max_load_exponent = 20.0
+
+pub fn Part.check(self, index: Int) {
+  insist(is_positive(@kind.cycles_per_turn()), :part_kind, index)
+  insist(is_amount(@rpm), :part_rpm, index)
+  insist(is_curve(@wear, is_amount), :part_wear, index)
+  insist(0.0 < @load_exponent <= max_load_exponent, :part_load_exponent, index)
+  insist(is_amount(@initial_mm2) and is_positive(@failure_mm2), :part_damage, index)
+  insist(not @flakes.is_empty() and @flakes.all(flake => flake.is_valid()), :part_flakes, index)
+}
+
+fn FlakeSize.is_valid(self) -> Bool { 1 <= @size_um <= 1_000_000_000 and is_positive(@share) }
+
+// A tooth is loaded once by each mesh. A bearing's cage turns at about half the shaft's speed, so
+// half of the rollers pass a spot on its race in each turn.
+fn Kind.cycles_per_turn(self) -> F64 {
+  match self {
+    :gear(meshes) => F64(meshes)
+    :bearing(rollers) => F64(rollers) / 2.0
+  }
+}
+
+// Returns one second's wear, as millions of load cycles at rated torque. The torque and the speed
+// are fractions of their rated values.
+pub fn Part.duty(self, torque: F64, speed: F64) -> F64 {
+  cycles = @rpm * speed / 60.0 * @kind.cycles_per_turn()
+  cycles / 1.0e6 * torque.pow(@load_exponent)
+}
+
+// A flake is a disc, and its size is its diameter.
+pub fn flake_area_mm2(size_um: Int) -> F64 {
+  size_mm = F64(size_um) / 1000.0
+  pi / 4.0 * (size_mm * size_mm)
+}
+
+// A flake of one size comes off each time that another `interval_mm2` has worn away. So a young
+// spall sheds only small flakes, and the large ones come later.
+type Shedding { size_um: Size, interval_mm2: F64, count: Size = 0 }
+
+pub type Surface {
+  pub readonly part: Part,
+  pub readonly damage_mm2: F64,
+  pub readonly failed_at: Int?,
+  // The damage that has grown under load, which is what turns into flakes.
+  worn_mm2: F64 = 0.0,
+  sheddings: List<Shedding>,
+}
+  claim @damage_mm2 >= 0.0
+  // **No repair.**
+  claim every method { @damage_mm2 >= old @damage_mm2 }
+
+pub fn Surface.new(part: Part) -> Surface {
+  require part.initial_mm2 >= 0.0
+
+  all_shares = part.flakes.sum(flake => flake.share)
+  sheddings = part.flakes.map(flake => Shedding {
+    size_um: flake.size_um,
+    interval_mm2: flake_area_mm2(flake.size_um) * all_shares / flake.share,
+  })
+
+  failed_at: Int? = if part.initial_mm2 >= part.failure_mm2 { 0 } else { none }
+  Surface { part, damage_mm2: part.initial_mm2, failed_at, sheddings }
+}
+
+// Wears the surface for the second that ends at `now`.
+pub fn Surface.wear(edit self, duty: F64, now: Int) {
+  growth_mm2 = value_at(@part.wear, @damage_mm2) * duty
+  @worn_mm2 += growth_mm2
+  @add_damage(growth_mm2, now)
+}
+
+fn Surface.add_damage(edit self, area_mm2: F64, now: Int) {
+  require area_mm2 >= 0.0
+
+  @damage_mm2 += area_mm2
+  if @failed_at is none and @damage_mm2 >= @part.failure_mm2 { @failed_at = now }
+}
+
+// Takes off a flake that has worn loose, if there is one, and returns its size.
+pub fn Surface.take_flake(edit self) -> Size? {
+  at = try @sheddings.find_where(shedding => shedding.is_due(@worn_mm2))
+  @sheddings[at].count += 1
+  @sheddings[at].size_um
+}
+
+fn Shedding.is_due(self, worn_mm2: F64) -> Bool { worn_mm2 >= F64(@count + 1) * @interval_mm2 }

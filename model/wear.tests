@@ -1,0 +1,81 @@
+import ./problem { Fault, Problem }
+import ./samples { flat, sample_gear }
+
+fn worn(part: Part, seconds: Int, torque: F64 = 1.0, speed: F64 = 1.0) -> Surface {
+  var surface = Surface.new(part)
+  for now in 1..=seconds { surface.wear(part.duty(torque, speed), now) }
+  surface
+}
+
+fn loose_flakes(take surface: Surface) -> List<Int> {
+  var sizes = List<Int>()
+  while surface.take_flake() is some(size_um) { sizes.push(size_um) }
+  sizes
+}
+
+test "damage grows with the load cycles, and with a power of the torque" {
+  (kind, torque, speed, expected_mm2) = each(
+    (Kind.gear(1), 1.0, 1.0, 1.0),
+    (Kind.gear(3), 1.0, 1.0, 3.0),
+    (Kind.bearing(13), 1.0, 1.0, 6.5),
+    (Kind.gear(1), 2.0, 1.0, 8.0),
+    (Kind.gear(1), 1.0, 0.5, 0.5),
+    (Kind.gear(1), 0.0, 1.0, 0.0),
+    (Kind.gear(1), 1.0, 0.0, 0.0),
+  )
+
+  expect worn(Part { ..sample_gear(), kind }, 100, torque, speed).damage_mm2
+    .is_near(expected_mm2, 1.0e-9)
+}
+
+test "a rate in proportion to the damage grows it exponentially" {
+  wear: List<Point> = [Point { x: 0.0, y: 0.0 }, Point { x: 100.0, y: 100.0 }]
+  part = Part { ..sample_gear(), wear, initial_mm2: 1.0 }
+  expect worn(part, 20_000).damage_mm2.is_near(F64(2).exp(), 0.001)
+  expect worn(Part { ..part, initial_mm2: 0.0 }, 20_000).damage_mm2 == 0.0
+}
+
+test "a part fails in the second that it reaches its limit, and goes on wearing" {
+  part = Part { ..sample_gear(), failure_mm2: 0.095 }
+  expect worn(part, 9).failed_at is none
+  expect worn(part, 30).failed_at == 10 and worn(part, 30).damage_mm2.is_near(0.3, 1.0e-9)
+  expect worn(Part { ..part, initial_mm2: 0.095 }, 5).failed_at == 0
+}
+
+test "the worn area is shared among the sizes" {
+  flakes: List<FlakeSize> = [
+    FlakeSize { size_um: 1000, share: 3.0 },
+    FlakeSize { size_um: 100, share: 1.0 },
+  ]
+  sizes = loose_flakes(worn(Part { ..sample_gear(), flakes }, 1000))
+
+  // That's 7.5 mm² in discs of 0.785 mm², and 2.5 mm² in discs of 0.00785 mm².
+  expect sizes.sorted() == List.filled(318, 100) + List.filled(9, 1000)
+}
+
+test "the damage at the start sheds nothing" {
+  expect loose_flakes(Surface.new(Part { ..sample_gear(), initial_mm2: 9.0 })).is_empty()
+}
+
+test "a bad part is refused by its field" {
+  good = sample_gear()
+  good.check(4)
+
+  (part, fault) = each(
+    (Part { ..good, kind: :gear(0) }, Fault.part_kind),
+    (Part { ..good, kind: :bearing(-1) }, Fault.part_kind),
+    (Part { ..good, rpm: F64.nan() }, Fault.part_rpm),
+    (Part { ..good, wear: flat(-1.0) }, Fault.part_wear),
+    (Part { ..good, load_exponent: 0.0 }, Fault.part_load_exponent),
+    (Part { ..good, load_exponent: 20.5 }, Fault.part_load_exponent),
+    (Part { ..good, initial_mm2: -1.0 }, Fault.part_damage),
+    (Part { ..good, failure_mm2: 0.0 }, Fault.part_damage),
+    (Part { ..good, flakes: [] }, Fault.part_flakes),
+    (Part { ..good, flakes: [FlakeSize { size_um: 0, share: 1.0 }] }, Fault.part_flakes),
+    (Part { ..good, flakes: [FlakeSize { size_um: 9, share: 0.0 }] }, Fault.part_flakes),
+  )
+
+  expect part.check(4) fails Problem { fault, index: 4 }
+}
+
+expect Problem { fault: :part_rpm, index: 4 }.message() == "part 4: rpm must be from 0 to 1e9"
