@@ -2,6 +2,12 @@
 // have plain numbers, and a bad one comes back as a Problem that names its field.
 
 pub table Fault      | subject: Str? | explanation: Str {
+  zone_volume        | "zone"        | "volume_l must be from 1e-9 to 1e9"
+  zone_floor         | "zone"        | "floor_cm2 must be from 0 to 1e9"
+  zone_lift          | "zone"        | "lift must be a curve of chances from 0 to 1"
+  zone_balance       | "zone"        | "the flows in and out must agree to within 1%"
+  passage_ends       | "passage"     | "from and to must be zones"
+  passage_flow       | "passage"     | "its flow must be from 0 to 1e9"
   part_kind          | "part"        | "a gear needs at least one mesh, and a bearing at least one roller"
   part_rpm           | "part"        | "rpm must be from 0 to 1e9"
   part_wear          | "part"        | "wear must be a curve of rates from 0 to 1e9"

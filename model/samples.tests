@@ -1,5 +1,6 @@
 // Simple pieces of a gearbox, for the tests to vary.
 
+import ./circuit { Passage, Zone }
 import ./curve { Point }
 import ./wear { FlakeSize, Part }
 
@@ -17,3 +18,8 @@ pub fn sample_gear() -> Part {
     flakes: [FlakeSize { size_um: 200, share: 1.0 }],
   }
 }
+
+// One liter, in which nothing settles.
+pub fn swept_zone() -> Zone { Zone { volume_l: 1.0, floor_cm2: 0.0, lift: flat(0.0) } }
+
+pub fn pipe(from: Int, to: Int, flow_l_min: F64) -> Passage { Passage { from, to, flow_l_min } }
