@@ -1,0 +1,81 @@
+// The record of every particle that has been shed, and the only ways in which one can move.
+
+import ./circuit { Passage }
+
+// A plug or a filter, by its position in the design.
+pub type Holder = plug(Size) | filter(Size)
+
+// A suspended or settled particle has the zone that it's in.
+pub type State = suspended(Size) | settled(Size) | caught(Holder) | drained
+
+pub data Particle {
+  // The part that shed it, by its position in the design.
+  source: Size,
+  size_um: Size,
+  state: State,
+}
+
+pub fn State.zone(self) -> Size? {
+  match self {
+    :suspended(zone) | :settled(zone) => zone
+    :caught(_) | :drained => none
+  }
+}
+
+// A particle's id is its position in the list.
+pub type Debris { pub readonly particles: List<Particle> }
+  // **No particle is lost.**
+  claim every method { keeps_particles(old @particles, @particles) }
+
+// Every particle is still there, with its source and its size, and a drained one hasn't come back.
+pub spec fn keeps_particles(before: [Particle], after: [Particle]) -> Bool {
+  before.size <= after.size and every id, was in before {
+    after[id].source == was.source
+      and after[id].size_um == was.size_um
+      and (was.state is not :drained or after[id].state is :drained)
+  }
+}
+
+pub fn Debris.new() -> Debris { Debris { particles: [] } }
+
+// Returns the new particle's id.
+pub fn Debris.shed(edit self, source: Size, size_um: Size, zone: Size) -> Size {
+  @particles.push(Particle { source, size_um, state: :suspended(zone) })
+  @particles.size - 1
+}
+
+pub fn Debris.settle(edit self, id: Size) {
+  :suspended(zone) = @particles[id].state else panic("only a suspended particle settles")
+  @particles[id].state = :settled(zone)
+}
+
+pub fn Debris.lift(edit self, id: Size) {
+  :settled(zone) = @particles[id].state else panic("only a settled particle is lifted")
+  @particles[id].state = :suspended(zone)
+}
+
+// Whether the passage has flowing oil, and starts where the particle is suspended.
+pub spec fn can_enter(particle: Particle, passage: Passage, pump: F64) -> Bool {
+  particle.state is :suspended(zone)
+    and zone == passage.from
+    and passage.flow_l_min > 0.0
+    and pump > 0.0
+}
+
+pub fn Debris.carry(edit self, id: Size, passage: Passage, pump: F64) {
+  // **Only with the flow.**
+  proved require id < @particles.size and can_enter(@particles[id], passage, pump)
+
+  @particles[id].state = :suspended(passage.to)
+}
+
+pub fn Debris.drain_oil(edit self) {
+  claim @particles.size == old @particles.size
+  claim every id, was in old @particles {
+    @particles[id].state == if was.state is :suspended(_) { :drained } else { was.state }
+  }
+
+  for edit particle in @particles {
+    if particle.state is :suspended(_) { particle.state = :drained }
+  }
+}
