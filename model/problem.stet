@@ -2,6 +2,8 @@
 // have plain numbers, and a bad one comes back as a Problem that names its field.
 
 pub table Fault      | subject: Str? | explanation: Str {
+  oil_density        | none          | "the oil's density_kg_m3 must be from 1e-9 to 1e9"
+  oil_viscosity      | none          | "the oil's viscosity must be a curve of values from 1e-9 to 1e9"
   zone_volume        | "zone"        | "volume_l must be from 1e-9 to 1e9"
   zone_floor         | "zone"        | "floor_cm2 must be from 0 to 1e9"
   zone_lift          | "zone"        | "lift must be a curve of chances from 0 to 1"

@@ -2,6 +2,7 @@
 
 import ./circuit { Passage, Zone }
 import ./curve { Point }
+import ./drift { Oil }
 import ./wear { FlakeSize, Part }
 
 pub fn flat(y: F64) -> List<Point> { [Point { x: 0.0, y }] }
@@ -23,3 +24,7 @@ pub fn sample_gear() -> Part {
 pub fn swept_zone() -> Zone { Zone { volume_l: 1.0, floor_cm2: 0.0, lift: flat(0.0) } }
 
 pub fn pipe(from: Int, to: Int, flow_l_min: F64) -> Passage { Passage { from, to, flow_l_min } }
+
+pub fn sample_oil() -> Oil {
+  Oil { density_kg_m3: 1000.0, viscosity: [Point { x: 0.0, y: 100.0 }, Point { x: 80.0, y: 10.0 }] }
+}

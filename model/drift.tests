@@ -1,0 +1,66 @@
+import random
+import ./circuit { Zone }
+import ./samples { pipe, sample_oil, swept_zone }
+
+// A liter that's 10 cm deep, and at full pump is turned over every 10 seconds.
+fn tank(pump: F64, celsius: F64 = 80.0) -> List<Current> {
+  circuit = Circuit.new([Zone { ..swept_zone(), floor_cm2: 100.0 }], [pipe(0, 0, 6.0)])
+  currents(circuit, sample_oil(), pump, celsius)
+}
+
+const crowd = 10_000
+
+// Four standard deviations of a share of the crowd, at most.
+const tolerance = 0.02
+
+fn share_moved(take drift: Drift, in_zones: [Current], seconds: Int) -> F64 {
+  var moved = 0
+  for _ in 0..seconds { moved += drift.pass_second(in_zones).size }
+  F64(moved) / F64(crowd)
+}
+
+fn floating_crowd(sinking_speed: F64) -> Drift {
+  var drift = Drift.new(1), rng = random.new(1)
+  for id in 0..crowd { drift.float(id, 0, sinking_speed, edit rng) }
+  drift
+}
+
+fn resting_crowd(lift_chance: F64) -> Drift {
+  var drift = Drift.new(1), rng = random.new(2)
+  for id in 0..crowd { drift.rest(id, 0, lift_chance, edit rng) }
+  drift
+}
+
+test "a steel flake sinks at its Stokes speed" {
+  // 6800 kg/m³ × 9.81 m/s² × π × 200 µm × 20 µm / (32 × 0.001 Pa·s)
+  expect sample_oil().sinking_speed(200, 7800.0).is_near(0.026196, 1.0e-6)
+}
+
+test "one turnover washes out 1 - 1/e of the particles" {
+  expect share_moved(floating_crowd(0.0), tank(1.0), 10).is_near(0.632, tolerance)
+  expect share_moved(floating_crowd(0.0), tank(0.5), 20).is_near(0.632, tolerance)
+  expect share_moved(floating_crowd(0.0), tank(0.0), 20) == 0.0
+}
+
+test "particles settle more slowly in cold oil" {
+  // At 10 cSt they sink the tank's depth in 10 seconds, and at 100 cSt a tenth of it.
+  expect share_moved(floating_crowd(0.1), tank(0.0, 80.0), 10).is_near(0.632, tolerance)
+  expect share_moved(floating_crowd(0.1), tank(0.0, 0.0), 10).is_near(0.095, tolerance)
+}
+
+test "flow and sinking compete for a particle" {
+  expect tank(1.0)[0].chance_to_carry(0.3).is_near(0.25, 1.0e-9)
+  expect tank(1.0)[0].chance_to_carry(0.0) == 1.0
+  expect tank(0.0)[0].chance_to_carry(0.3) == 0.0
+}
+
+test "sludge lifts by its chance in each turnover" {
+  expect share_moved(resting_crowd(0.3), tank(1.0), 10).is_near(0.3, tolerance)
+  expect share_moved(resting_crowd(0.3), tank(1.0), 20).is_near(0.51, tolerance)
+  expect share_moved(resting_crowd(1.0), tank(1.0), 1) == 1.0
+  expect share_moved(resting_crowd(0.0), tank(1.0), 100) == 0.0
+}
+
+test "still oil lifts nothing" {
+  expect share_moved(resting_crowd(1.0), tank(0.0), 100) == 0.0
+}
