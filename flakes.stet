@@ -1,2 +1,109 @@
 // Wears a simulated gearbox, and carries the particles through its oil passages, to show which
 // damage reaches a magnetic plug and which hides in the filter.
+
+import random { Rng }
+import ./model/circuit { Circuit }
+import ./model/curve { value_at }
+import ./model/debris { Debris, Particle }
+import ./model/design { Design, Leg }
+import ./model/drift { Current, Drift, Oil, currents }
+import ./model/problem { Problem, insist }
+import ./model/wear { Surface }
+
+pub type Gearbox {
+  oil: Oil,
+  circuit: Circuit,
+  surfaces: List<Surface>,
+  debris: Debris,
+  drift: Drift,
+  max_particles: Int,
+  rng: Rng,
+  seconds: Int = 0,
+}
+
+// Makes a gearbox with clean oil, from a copy of the design. The seed decides every chance event.
+export fn Gearbox.new(design: Design, seed: u64) -> Gearbox fails Problem {
+  circuit = Circuit.new(design.zones, design.passages)
+  design.check()
+
+  Gearbox {
+    oil: design.oil,
+    circuit,
+    surfaces: design.parts.map(part => Surface.new(part)),
+    debris: Debris.new(),
+    drift: Drift.new(design.zones.size),
+    max_particles: design.max_particles,
+    rng: random.new(seed),
+  }
+}
+
+// Flies the legs in order. If any of them is invalid, none is flown. A `too_many_particles` stops
+// the clock partway, for good, and the results up to then can still be read.
+export fn Gearbox.fly(edit self, legs: [Leg]) fails Problem {
+  for index, leg in legs { leg.check(index) }
+  for leg in legs { @fly_leg(leg) }
+}
+
+// Drains the suspended particles with the old oil. Settled and caught ones stay where they are.
+export fn Gearbox.change_oil(edit self) {
+  @debris.drain_oil()
+  @drift.forget_floating()
+}
+
+// Every particle, in the order that they were shed.
+export fn Gearbox.particles(self) -> [Particle] { @debris.particles }
+
+fn Gearbox.fly_leg(edit self, leg: Leg) {
+  zone_currents = currents(@circuit, @oil, leg.pump, leg.oil_celsius)
+  duties = @surfaces.map(surface => surface.part.duty(leg.torque, leg.speed))
+
+  for _ in 0..leg.seconds {
+    @shed_loose_flakes()
+    @seconds += 1
+    for id in @drift.pass_second(zone_currents) { @move(id, leg, zone_currents) }
+    for at, edit surface in @surfaces { surface.wear(duties[at], @seconds) }
+  }
+}
+
+fn Gearbox.shed_loose_flakes(edit self) {
+  for source in 0..@surfaces.size {
+    while @surfaces[source].has_loose_flake() {
+      insist(@debris.particles.size < @max_particles, :too_many_particles)
+      size_um = @surfaces[source].take_flake()
+      id = @debris.shed(source, size_um, @surfaces[source].part.zone)
+      @start_wait(id)
+    }
+  }
+}
+
+fn Gearbox.move(edit self, id: Size, leg: Leg, zone_currents: [Current]) {
+  if @debris.particles[id].state is :suspended(zone) {
+    if leg.pump > 0.0 and @rng.chance(zone_currents[zone].chance_to_carry(@sinking_speed(id))) {
+      outlet = @circuit.pick_outlet(zone, edit @rng)
+      @debris.carry(id, @circuit.passages[outlet], leg.pump)
+    } else {
+      @debris.settle(id)
+    }
+  } else {
+    @debris.lift(id)
+  }
+
+  @start_wait(id)
+}
+
+fn Gearbox.start_wait(edit self, id: Size) {
+  particle = @debris.particles[id]
+  match particle.state {
+    :suspended(zone) => @drift.float(id, zone, @sinking_speed(id), edit @rng)
+    :settled(zone) => {
+      lift_chance = value_at(@circuit.zones[zone].lift, F64(particle.size_um))
+      @drift.rest(id, zone, lift_chance, edit @rng)
+    }
+    :caught(_) | :drained => {}
+  }
+}
+
+fn Gearbox.sinking_speed(self, id: Size) -> F64 {
+  particle = @debris.particles[id]
+  @oil.sinking_speed(particle.size_um, @surfaces[particle.source].part.density_kg_m3)
+}

@@ -16,6 +16,13 @@ pub table Fault      | subject: Str? | explanation: Str {
   part_load_exponent | "part"        | "load_exponent must be above 0 and at most 20"
   part_damage        | "part"        | "initial_mm2 must be from 0 to 1e9, and failure_mm2 from 1e-9 to 1e9"
   part_flakes        | "part"        | "flakes needs an entry, with each size_um from 1 and each share from 1e-9, up to 1e9"
+  part_zone          | "part"        | "zone must be a zone"
+  part_density       | "part"        | "density_kg_m3 must be from the oil's density to 1e9"
+  max_particles      | none          | "max_particles must be at least 1"
+  leg_seconds        | "leg"         | "seconds can't be negative"
+  leg_fractions      | "leg"         | "torque, speed and pump must be from 0 to 1e9"
+  leg_temperature    | "leg"         | "oil_celsius must be from -1e9 to 1e9"
+  too_many_particles | none          | "the gearbox can't wear further without going over max_particles"
 }
 
 pub data Problem {

@@ -2,6 +2,7 @@
 
 import ./circuit { Passage, Zone }
 import ./curve { Point }
+import ./design { Design, Leg }
 import ./drift { Oil }
 import ./wear { FlakeSize, Part }
 
@@ -11,6 +12,8 @@ pub fn flat(y: F64) -> List<Point> { [Point { x: 0.0, y }] }
 pub fn sample_gear() -> Part {
   Part {
     kind: :gear(1),
+    zone: 0,
+    density_kg_m3: 7800.0,
     rpm: 6000.0,
     wear: flat(100.0),
     load_exponent: 3.0,
@@ -28,3 +31,25 @@ pub fn pipe(from: Int, to: Int, flow_l_min: F64) -> Passage { Passage { from, to
 pub fn sample_oil() -> Oil {
   Oil { density_kg_m3: 1000.0, viscosity: [Point { x: 0.0, y: 100.0 }, Point { x: 80.0, y: 10.0 }] }
 }
+
+// Oil goes from a gear's cavity (zone 0) to a sump (1), a gallery (2) and back. Each passage has
+// the number of the zone that it leaves, and particles settle only in the sump.
+pub fn ring() -> Design {
+  Design {
+    oil: sample_oil(),
+    zones: [swept_zone(), Zone { volume_l: 1.0, floor_cm2: 400.0, lift: flat(0.05) }, swept_zone()],
+    passages: [pipe(0, 1, 6.0), pipe(1, 2, 6.0), pipe(2, 0, 6.0)],
+    parts: [sample_gear()],
+    max_particles: 1_000_000,
+  }
+}
+
+pub fn cruise(seconds: Int) -> Leg {
+  Leg { seconds, torque: 1.0, speed: 1.0, pump: 1.0, oil_celsius: 80.0 }
+}
+
+// The oil circulates, and nothing wears.
+pub fn idle(seconds: Int) -> Leg { Leg { ..cruise(seconds), torque: 0.0 } }
+
+// The parts wear, and the oil is still.
+pub fn starved(seconds: Int) -> Leg { Leg { ..cruise(seconds), pump: 0.0 } }

@@ -12,6 +12,9 @@ pub data FlakeSize { size_um: Int, share: F64 }
 
 pub data Part {
   kind: Kind,
+  // The zone whose oil washes it.
+  zone: Int,
+  density_kg_m3: F64,
   // At rated speed.
   rpm: F64,
   // x is the damage in mm², and y its growth in mm² per million load cycles at rated torque.
@@ -103,9 +106,13 @@ fn Surface.add_damage(edit self, area_mm2: F64, now: Int) {
   if @failed_at is none and @damage_mm2 >= @part.failure_mm2 { @failed_at = now }
 }
 
-// Takes off a flake that has worn loose, if there is one, and returns its size.
-pub fn Surface.take_flake(edit self) -> Size? {
-  at = try @sheddings.find_where(shedding => shedding.is_due(@worn_mm2))
+pub fn Surface.has_loose_flake(self) -> Bool {
+  @sheddings.any(shedding => shedding.is_due(@worn_mm2))
+}
+
+// Takes off a flake that has worn loose, and returns its size.
+pub fn Surface.take_flake(edit self) -> Size {
+  at = @sheddings.find_where(shedding => shedding.is_due(@worn_mm2)) else panic("no flake is loose")
   @sheddings[at].count += 1
   @sheddings[at].size_um
 }

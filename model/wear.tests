@@ -9,7 +9,7 @@ fn worn(part: Part, seconds: Int, torque: F64 = 1.0, speed: F64 = 1.0) -> Surfac
 
 fn loose_flakes(take surface: Surface) -> List<Int> {
   var sizes = List<Int>()
-  while surface.take_flake() is some(size_um) { sizes.push(size_um) }
+  while surface.has_loose_flake() { sizes.push(surface.take_flake()) }
   sizes
 }
 

@@ -1,0 +1,90 @@
+import ./model/problem { Fault }
+import ./model/samples { cruise, flat, idle, ring, sample_gear, sample_oil, starved }
+import ./model/wear { Part }
+
+fn flown(design: Design, legs: [Leg], seed: u64 = 1) -> Gearbox {
+  var gearbox = Gearbox.new(design, seed)
+  gearbox.fly(legs)
+  gearbox
+}
+
+test "flakes spread around the ring, and most end up in the sump's sludge" {
+  gearbox = flown(ring(), [cruise(3000), idle(600)])
+  particles = gearbox.particles()
+  expect particles.size == 954  // That's 30 mm², in discs of 0.0314 mm².
+  for zone in 0..3 {
+    expect particles.any(particle => particle.state == :suspended(zone))
+  }
+
+  // A lap is about 32 s afloat, with 1.05 rests of 195 s. So 86% are settled, give or take 4.5%.
+  expect 780 <= particles.count(particle => particle.state is :settled(1)) <= 868
+}
+
+test "with the pump stopped, flakes stay where they were shed" {
+  gearbox = flown(ring(), [starved(600)])
+  expect gearbox.particles().size == 190
+  expect gearbox.particles().all(particle => particle.state is :suspended(0))
+}
+
+test "in still oil, everything sinks" {
+  design = Design { ..ring(), parts: [Part { ..sample_gear(), zone: 1 }] }
+  gearbox = flown(design, [starved(600), Leg { ..starved(600), speed: 0.0 }])
+  expect gearbox.particles().count(particle => particle.state is :settled(1)) == 190
+}
+
+test "after an oil change the damage remains, and the sludge dirties the new oil" {
+  var gearbox = flown(ring(), [cruise(600), idle(1)])
+  damage_mm2 = gearbox.surfaces[0].damage_mm2
+  afloat = gearbox.particles().count(particle => particle.state is :suspended(_))
+  gearbox.change_oil()
+  expect not gearbox.particles().any(particle => particle.state is :suspended(_))
+
+  gearbox.fly([idle(600)])
+  expect gearbox.particles().any(particle => particle.state is :suspended(_))
+  expect afloat > 0 and gearbox.particles().count(particle => particle.state is :drained) == afloat
+  expect gearbox.surfaces[0].damage_mm2 == damage_mm2
+}
+
+test "another seed takes the flakes elsewhere" {
+  (first, second) = (flown(ring(), [cruise(600)], 1), flown(ring(), [cruise(600)], 2))
+  expect first.particles() != second.particles()
+}
+
+test "the clock stops for good at max_particles" {
+  var gearbox = Gearbox.new(Design { ..ring(), max_particles: 3 }, 1)
+  for _ in 0..2 {
+    expect gearbox.fly([cruise(600)]) fails Problem { fault: :too_many_particles, .. }
+    expect gearbox.particles().size == 3 and gearbox.seconds == 13
+  }
+}
+
+test "if one leg is bad, none is flown" {
+  (leg, fault) = each(
+    (cruise(-1), Fault.leg_seconds),
+    (Leg { ..cruise(1), torque: -0.1 }, Fault.leg_fractions),
+    (Leg { ..cruise(1), speed: F64.infinity() }, Fault.leg_fractions),
+    (Leg { ..cruise(1), pump: F64.nan() }, Fault.leg_fractions),
+    (Leg { ..cruise(1), oil_celsius: F64.nan() }, Fault.leg_temperature),
+  )
+
+  var gearbox = Gearbox.new(ring(), 1)
+  expect gearbox.fly([cruise(60), leg]) fails Problem { fault, index: 1 }
+  expect gearbox.seconds == 0
+}
+
+test "a bad design is refused by its field" {
+  (design, fault) = each(
+    (Design { ..ring(), oil: Oil { ..sample_oil(), density_kg_m3: 0.0 } }, Fault.oil_density),
+    (Design { ..ring(), oil: Oil { ..sample_oil(), viscosity: flat(0.0) } }, Fault.oil_viscosity),
+    (Design { ..ring(), zones: [] }, Fault.passage_ends),
+    (Design { ..ring(), parts: [Part { ..sample_gear(), rpm: -1.0 }] }, Fault.part_rpm),
+    (Design { ..ring(), parts: [Part { ..sample_gear(), zone: 3 }] }, Fault.part_zone),
+    (
+      Design { ..ring(), parts: [Part { ..sample_gear(), density_kg_m3: 7.8 }] },
+      Fault.part_density,
+    ),
+    (Design { ..ring(), max_particles: 0 }, Fault.max_particles),
+  )
+
+  expect Gearbox.new(design, 1) fails Problem { fault, index: 0 }
+}
