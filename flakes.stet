@@ -4,22 +4,26 @@
 import random { Rng }
 import ./model/circuit { Circuit }
 import ./model/curve { value_at }
-import ./model/debris { Debris, Particle }
+import ./model/debris { Debris, Particle, catch_um }
 import ./model/design { Design, Leg }
 import ./model/drift { Current, Drift, Oil, currents }
 import ./model/problem { Problem, insist }
+import ./model/traps { Traps }
 import ./model/wear { Surface }
 
 pub type Gearbox {
   oil: Oil,
   circuit: Circuit,
   surfaces: List<Surface>,
+  traps: Traps,
   debris: Debris,
   drift: Drift,
   max_particles: Int,
   rng: Rng,
   seconds: Int = 0,
 }
+  // **No false or missed warning.** The total that a plug goes by is that of the particles on it.
+  claim every at, fitted in @traps.plugs { fitted.catch_um == catch_um(@debris.particles, at) }
 
 // Makes a gearbox with clean oil, from a copy of the design. The seed decides every chance event.
 export fn Gearbox.new(design: Design, seed: u64) -> Gearbox fails Problem {
@@ -30,6 +34,7 @@ export fn Gearbox.new(design: Design, seed: u64) -> Gearbox fails Problem {
     oil: design.oil,
     circuit,
     surfaces: design.parts.map(part => Surface.new(part)),
+    traps: Traps.new(design.plugs, design.filters),
     debris: Debris.new(),
     drift: Drift.new(design.zones.size),
     max_particles: design.max_particles,
@@ -79,8 +84,7 @@ fn Gearbox.shed_loose_flakes(edit self) {
 fn Gearbox.move(edit self, id: Size, leg: Leg, zone_currents: [Current]) {
   if @debris.particles[id].state is :suspended(zone) {
     if leg.pump > 0.0 and @rng.chance(zone_currents[zone].chance_to_carry(@sinking_speed(id))) {
-      outlet = @circuit.pick_outlet(zone, edit @rng)
-      @debris.carry(id, @circuit.passages[outlet], leg.pump)
+      @carry_off(id, zone, leg)
     } else {
       @debris.settle(id)
     }
@@ -89,6 +93,23 @@ fn Gearbox.move(edit self, id: Size, leg: Leg, zone_currents: [Current]) {
   }
 
   @start_wait(id)
+}
+
+fn Gearbox.carry_off(edit self, id: Size, zone: Size, leg: Leg) {
+  proved require id < @debris.particles.size and @debris.particles[id].state == :suspended(zone)
+  proved require leg.pump > 0.0
+
+  particle = @debris.particles[id]
+  outlet = @circuit.pick_outlet(zone, edit @rng)
+  passage = @circuit.passages[outlet]
+  is_magnetic = @surfaces[particle.source].part.is_magnetic
+
+  if @traps.pick_holder(outlet, particle.size_um, is_magnetic, edit @rng) is some(holder) {
+    @debris.trap(id, holder, passage, leg.pump)
+    @traps.hold(holder, particle.size_um, @seconds)
+  } else {
+    @debris.carry(id, passage, leg.pump)
+  }
 }
 
 fn Gearbox.start_wait(edit self, id: Size) {

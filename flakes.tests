@@ -1,11 +1,20 @@
+import ./model/curve { Point }
+import ./model/debris { State }
 import ./model/problem { Fault }
-import ./model/samples { cruise, flat, idle, ring, sample_gear, sample_oil, starved }
-import ./model/wear { Part }
+import ./model/samples {
+  cruise, flat, idle, pipe, ring, sample_gear, sample_oil, starved, sure_filter, sure_plug,
+}
+import ./model/traps { Filter, Plug }
+import ./model/wear { FlakeSize, Part }
 
 fn flown(design: Design, legs: [Leg], seed: u64 = 1) -> Gearbox {
   var gearbox = Gearbox.new(design, seed)
   gearbox.fly(legs)
   gearbox
+}
+
+fn Gearbox.count(self, state: State) -> Int {
+  @particles().count(particle => particle.state == state)
 }
 
 test "flakes spread around the ring, and most end up in the sump's sludge" {
@@ -45,6 +54,57 @@ test "after an oil change the damage remains, and the sludge dirties the new oil
   expect gearbox.surfaces[0].damage_mm2 == damage_mm2
 }
 
+test "a plug warns in the very second that its catch can bridge its gap" {
+  (gap_um, reach_percent, needed) = each((1000, 100, 5), (1001, 100, 6), (1000, 50, 10), (1, 1, 1))
+  plug = Plug { ..sure_plug(0), gap_um, reach_percent }
+  var gearbox = Gearbox.new(Design { ..ring(), plugs: [plug] }, 1)
+  while gearbox.count(:caught(:plug(0))) < needed {
+    expect gearbox.traps.plugs[0].warning_times.is_empty()
+    gearbox.fly([cruise(1)])
+  }
+
+  bridged_at = gearbox.seconds
+  gearbox.fly([cruise(100)])
+  expect gearbox.traps.plugs[0].warning_times == [bridged_at]
+}
+
+test "a filter hides damage from a plug behind it, but not from one in its own passage" {
+  (passage, on_plug) = each((0, 190), (1, 190), (2, 0))
+  design = Design { ..ring(), plugs: [sure_plug(passage)], filters: [sure_filter(1)] }
+  gearbox = flown(design, [cruise(600), idle(9000)])
+  expect gearbox.count(:caught(:plug(0))) == on_plug
+  expect gearbox.count(:caught(:filter(0))) == 190 - on_plug
+}
+
+test "bronze passes the plug and hides in the filter" {
+  bronze = Part { ..sample_gear(), is_magnetic: false }
+  design = Design { ..ring(), parts: [bronze], plugs: [sure_plug(0)], filters: [sure_filter(0)] }
+  expect flown(design, [cruise(600), idle(600)]).count(:caught(:filter(0))) == 190
+}
+
+test "a plug in a dry passage catches nothing" {
+  design = Design { ..ring(), passages: ring().passages + [pipe(0, 1, 0.0)], plugs: [sure_plug(3)] }
+  expect flown(design, [cruise(600)]).count(:caught(:plug(0))) == 0
+}
+
+test "a plug catches each size by its capture curve" {
+  size_um = each(100, 200)
+  part = Part { ..sample_gear(), flakes: [FlakeSize { size_um, share: 1.0 }] }
+  plug = Plug { ..sure_plug(0), capture: [Point { x: 0.0, y: 0.0 }, Point { x: 400.0, y: 1.0 }] }
+  design = Design { ..ring(), parts: [part], plugs: [plug], filters: [sure_filter(0)] }
+  gearbox = flown(design, [cruise(32_000), idle(600)])
+
+  share = F64(gearbox.count(:caught(:plug(0)))) / F64(gearbox.particles().size)
+  expect share.is_near(F64(size_um) / 400.0, 0.02)
+}
+
+test "a full filter is bypassed" {
+  filter = Filter { ..sure_filter(0), capacity_mm2: 0.3 }
+  gearbox =
+    flown(Design { ..ring(), plugs: [sure_plug(1)], filters: [filter] }, [cruise(600), idle(9000)])
+  expect gearbox.count(:caught(:filter(0))) == 10 and gearbox.count(:caught(:plug(0))) == 180
+}
+
 test "another seed takes the flakes elsewhere" {
   (first, second) = (flown(ring(), [cruise(600)], 1), flown(ring(), [cruise(600)], 2))
   expect first.particles() != second.particles()
@@ -82,6 +142,19 @@ test "a bad design is refused by its field" {
     (
       Design { ..ring(), parts: [Part { ..sample_gear(), density_kg_m3: 7.8 }] },
       Fault.part_density,
+    ),
+    (Design { ..ring(), plugs: [sure_plug(3)] }, Fault.plug_passage),
+    (Design { ..ring(), plugs: [Plug { ..sure_plug(0), capture: [] }] }, Fault.plug_capture),
+    (Design { ..ring(), plugs: [Plug { ..sure_plug(0), gap_um: 0 }] }, Fault.plug_gap),
+    (Design { ..ring(), plugs: [Plug { ..sure_plug(0), reach_percent: 101 }] }, Fault.plug_reach),
+    (Design { ..ring(), filters: [sure_filter(-1)] }, Fault.filter_passage),
+    (
+      Design { ..ring(), filters: [Filter { ..sure_filter(0), capture: flat(2.0) }] },
+      Fault.filter_capture,
+    ),
+    (
+      Design { ..ring(), filters: [Filter { ..sure_filter(0), capacity_mm2: 0.0 }] },
+      Fault.filter_capacity,
     ),
     (Design { ..ring(), max_particles: 0 }, Fault.max_particles),
   )

@@ -36,6 +36,15 @@ pub spec fn keeps_particles(before: [Particle], after: [Particle]) -> Bool {
   }
 }
 
+// The sum of the sizes of the particles on a plug.
+pub spec fn catch_um(particles: [Particle], plug: Int) -> Int {
+  particles.sum(particle => if particle.state is :caught(:plug(at)) and at == plug {
+    particle.size_um
+  } else {
+    0
+  })
+}
+
 pub fn Debris.new() -> Debris { Debris { particles: [] } }
 
 // Returns the new particle's id.
@@ -67,6 +76,14 @@ pub fn Debris.carry(edit self, id: Size, passage: Passage, pump: F64) {
   proved require id < @particles.size and can_enter(@particles[id], passage, pump)
 
   @particles[id].state = :suspended(passage.to)
+}
+
+// The passage is the one that the holder is in.
+pub fn Debris.trap(edit self, id: Size, holder: Holder, passage: Passage, pump: F64) {
+  // **Only with the flow.**
+  proved require id < @particles.size and can_enter(@particles[id], passage, pump)
+
+  @particles[id].state = :caught(holder)
 }
 
 pub fn Debris.drain_oil(edit self) {

@@ -4,6 +4,7 @@ import ./circuit { Passage, Zone }
 import ./curve { is_amount, is_signed, largest }
 import ./drift { Oil }
 import ./problem { insist }
+import ./traps { Filter, Plug }
 import ./wear { Part }
 
 // Items name each other by their positions in these lists, from 0, and so do the results.
@@ -12,6 +13,8 @@ pub data Design {
   zones: List<Zone>,
   passages: List<Passage>,
   parts: List<Part>,
+  plugs: List<Plug>,
+  filters: List<Filter>,
   // Every particle is remembered, so this keeps a runaway wear curve from filling the memory.
   max_particles: Int,
 }
@@ -25,6 +28,8 @@ pub fn Design.check(self) {
     insist(@oil.density_kg_m3 <= part.density_kg_m3 <= largest, :part_density, index)
   }
 
+  for index, plug in @plugs { plug.check(index, @passages.size) }
+  for index, filter in @filters { filter.check(index, @passages.size) }
   insist(@max_particles >= 1, :max_particles)
 }
 

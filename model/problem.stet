@@ -18,6 +18,13 @@ pub table Fault      | subject: Str? | explanation: Str {
   part_flakes        | "part"        | "flakes needs an entry, with each size_um from 1 and each share from 1e-9, up to 1e9"
   part_zone          | "part"        | "zone must be a zone"
   part_density       | "part"        | "density_kg_m3 must be from the oil's density to 1e9"
+  plug_passage       | "plug"        | "passage must be a passage"
+  plug_capture       | "plug"        | "capture must be a curve of chances from 0 to 1"
+  plug_gap           | "plug"        | "gap_um must be from 1 to 1e9"
+  plug_reach         | "plug"        | "reach_percent must be from 1 to 100"
+  filter_passage     | "filter"      | "passage must be a passage"
+  filter_capture     | "filter"      | "capture must be a curve of chances from 0 to 1"
+  filter_capacity    | "filter"      | "capacity_mm2 must be from 1e-9 to 1e9"
   max_particles      | none          | "max_particles must be at least 1"
   leg_seconds        | "leg"         | "seconds can't be negative"
   leg_fractions      | "leg"         | "torque, speed and pump must be from 0 to 1e9"

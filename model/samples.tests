@@ -4,6 +4,7 @@ import ./circuit { Passage, Zone }
 import ./curve { Point }
 import ./design { Design, Leg }
 import ./drift { Oil }
+import ./traps { Filter, Plug }
 import ./wear { FlakeSize, Part }
 
 pub fn flat(y: F64) -> List<Point> { [Point { x: 0.0, y }] }
@@ -14,6 +15,7 @@ pub fn sample_gear() -> Part {
     kind: :gear(1),
     zone: 0,
     density_kg_m3: 7800.0,
+    is_magnetic: true,
     rpm: 6000.0,
     wear: flat(100.0),
     load_exponent: 3.0,
@@ -40,6 +42,8 @@ pub fn ring() -> Design {
     zones: [swept_zone(), Zone { volume_l: 1.0, floor_cm2: 400.0, lift: flat(0.05) }, swept_zone()],
     passages: [pipe(0, 1, 6.0), pipe(1, 2, 6.0), pipe(2, 0, 6.0)],
     parts: [sample_gear()],
+    plugs: [],
+    filters: [],
     max_particles: 1_000_000,
   }
 }
@@ -53,3 +57,12 @@ pub fn idle(seconds: Int) -> Leg { Leg { ..cruise(seconds), torque: 0.0 } }
 
 // The parts wear, and the oil is still.
 pub fn starved(seconds: Int) -> Leg { Leg { ..cruise(seconds), pump: 0.0 } }
+
+// It catches all that it can, and five of the sample gear's flakes just bridge it.
+pub fn sure_plug(passage: Int) -> Plug {
+  Plug { passage, capture: flat(1.0), gap_um: 1000, reach_percent: 100 }
+}
+
+pub fn sure_filter(passage: Int) -> Filter {
+  Filter { passage, capture: flat(1.0), capacity_mm2: 1000.0 }
+}

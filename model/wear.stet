@@ -15,6 +15,8 @@ pub data Part {
   // The zone whose oil washes it.
   zone: Int,
   density_kg_m3: F64,
+  // A plug can't catch the flakes of a part that isn't, such as a bronze cage.
+  is_magnetic: Bool,
   // At rated speed.
   rpm: F64,
   // x is the damage in mm², and y its growth in mm² per million load cycles at rated torque.

@@ -1,0 +1,122 @@
+// Magnetic plugs and filters, which catch particles as the oil carries them by.
+
+import random { Rng }
+import ./curve { Point, is_chance, is_curve, is_positive, value_at }
+import ./debris { Holder }
+import ./problem { insist }
+import ./wear { flake_area_mm2 }
+
+pub data Plug {
+  passage: Int,
+  // x is a magnetic particle's size in µm, and y its chance of being caught each time it passes.
+  capture: List<Point>,
+  gap_um: Int,
+  // How much of each caught flake's size counts toward bridging the gap. At 100 they lie end to
+  // end.
+  reach_percent: Int,
+}
+
+pub fn Plug.check(self, index: Int, passage_count: Int) {
+  insist(0 <= @passage < passage_count, :plug_passage, index)
+  insist(is_curve(@capture, is_chance), :plug_capture, index)
+  insist(is_positive(F64(@gap_um)), :plug_gap, index)
+  insist(1 <= @reach_percent <= 100, :plug_reach, index)
+}
+
+pub data Filter {
+  passage: Int,
+  // x is a particle's size in µm, and y its chance of being caught each time it passes.
+  capture: List<Point>,
+  // Once its catch has this much area, its bypass opens and it catches no more.
+  capacity_mm2: F64,
+}
+
+pub fn Filter.check(self, index: Int, passage_count: Int) {
+  insist(0 <= @passage < passage_count, :filter_passage, index)
+  insist(is_curve(@capture, is_chance), :filter_capture, index)
+  insist(is_positive(@capacity_mm2), :filter_capacity, index)
+}
+
+pub type FittedPlug {
+  pub readonly plug: Plug,
+  // The sum of the sizes of the particles on it.
+  pub readonly catch_um: Int = 0,
+  pub readonly is_warning: Bool = false,
+  pub readonly warning_times: List<Int> = [],
+}
+  // **No false or missed warning.**
+  claim @is_warning == (@catch_um * @plug.reach_percent >= @plug.gap_um * 100)
+
+fn FittedPlug.new(plug: Plug) -> FittedPlug {
+  require plug.gap_um > 0
+
+  FittedPlug { plug }
+}
+
+fn FittedPlug.hold(edit self, size_um: Size, now: Int) {
+  spec earlier = old @warning_times
+  claim @warning_times
+    == if @is_warning and not old @is_warning { earlier + [now] } else { earlier }
+
+  @catch_um += size_um
+  is_bridged = @catch_um * @plug.reach_percent >= @plug.gap_um * 100
+  if is_bridged and not @is_warning { @warning_times.push(now) }
+  @is_warning = is_bridged
+}
+
+pub type FittedFilter {
+  pub readonly filter: Filter,
+  pub readonly load_mm2: F64 = 0.0,
+  pub readonly bypassed_at: Int? = none,
+}
+
+fn FittedFilter.hold(edit self, size_um: Size, now: Int) {
+  @load_mm2 += flake_area_mm2(size_um)
+  if @load_mm2 >= @filter.capacity_mm2 { @bypassed_at = now }
+}
+
+pub type Traps { pub readonly plugs: List<FittedPlug>, pub readonly filters: List<FittedFilter> }
+
+pub fn Traps.new(plugs: [Plug], filters: [Filter]) -> Traps {
+  Traps {
+    plugs: plugs.map(plug => FittedPlug.new(plug)),
+    filters: filters.map(filter => FittedFilter { filter }),
+  }
+}
+
+// Decides what catches a particle in a passage, if anything does. It meets the passage's plugs and
+// then its filters, each in the design's order.
+pub fn Traps.pick_holder(
+  self,
+  passage: Size,
+  size_um: Size,
+  is_magnetic: Bool,
+  edit rng: Rng,
+) -> Holder? {
+  claim if result is some(:plug(at)) {
+    at < @plugs.size and @plugs[at].plug.passage == passage and is_magnetic
+  }
+
+  claim if result is some(:filter(at)) {
+    at < @filters.size and @filters[at].filter.passage == passage
+  }
+
+  for at, fitted in @plugs {
+    if fitted.plug.passage != passage or not is_magnetic { continue }
+    if rng.chance(value_at(fitted.plug.capture, F64(size_um))) { return :plug(at) }
+  }
+
+  for at, fitted in @filters {
+    if fitted.filter.passage != passage or fitted.bypassed_at is not none { continue }
+    if rng.chance(value_at(fitted.filter.capture, F64(size_um))) { return :filter(at) }
+  }
+
+  none
+}
+
+pub fn Traps.hold(edit self, holder: Holder, size_um: Size, now: Int) {
+  match holder {
+    :plug(at) => @plugs[at].hold(size_um, now)
+    :filter(at) => @filters[at].hold(size_um, now)
+  }
+}
