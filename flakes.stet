@@ -109,6 +109,16 @@ fn Gearbox.carry_off(edit self, id: Size, zone: Size, leg: Leg) {
     @traps.hold(holder, particle.size_um, @seconds)
   } else {
     @debris.carry(id, passage, leg.pump)
+    if leg.torque > 0.0 and leg.speed > 0.0 { @dent_parts(particle, passage.to) }
+  }
+}
+
+// What a part's own flakes do to it is left to its wear curve.
+fn Gearbox.dent_parts(edit self, particle: Particle, zone: Int) {
+  for at, edit surface in @surfaces {
+    if surface.part.zone != zone or at == particle.source { continue }
+    chance = value_at(surface.part.dent_chance, F64(particle.size_um))
+    if @rng.chance(chance) { surface.dent(particle.size_um, @seconds) }
   }
 }
 

@@ -105,6 +105,36 @@ test "a full filter is bypassed" {
   expect gearbox.count(:caught(:filter(0))) == 10 and gearbox.count(:caught(:plug(0))) == 180
 }
 
+// The ring, with a second part that doesn't wear until it has been dented. Each of the first part's
+// flakes passes it once, on the way to the filter.
+fn ring_with_sound_part(zone: Int) -> Design {
+  wear: List<Point> = [Point { x: 1.0, y: 0.0 }, Point { x: 2.0, y: 100.0 }]
+  Design {
+    ..ring(),
+    parts: [sample_gear(), Part { ..sample_gear(), zone, wear }],
+    filters: [sure_filter(2)],
+  }
+}
+
+test "dents start a sound part wearing, unless the filter is in front of it" {
+  exposed = flown(ring_with_sound_part(2), [cruise(3000)])
+  expect exposed.surfaces[1].dents > 0 and exposed.particles().any(particle => particle.source == 1)
+
+  sheltered = flown(ring_with_sound_part(0), [cruise(3000)])
+  expect sheltered.surfaces[1].damage_mm2 == 0.0
+}
+
+test "a part is dented only while it's turning under load" {
+  (torque, speed, dents) = each((0.01, 1.0, 9), (0.0, 1.0, 0), (1.0, 0.0, 0))
+  gearbox = flown(ring_with_sound_part(2), [starved(30), Leg { ..cruise(9000), torque, speed }])
+  expect gearbox.surfaces[1].dents == dents
+  expect gearbox.surfaces[1].damage_mm2.is_near(F64(dents) * 2.0 * 0.031416, 1.0e-4)
+}
+
+test "a part isn't dented by its own flakes" {
+  expect flown(ring(), [cruise(600)]).surfaces[0].dents == 0
+}
+
 test "another seed takes the flakes elsewhere" {
   (first, second) = (flown(ring(), [cruise(600)], 1), flown(ring(), [cruise(600)], 2))
   expect first.particles() != second.particles()

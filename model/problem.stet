@@ -16,6 +16,7 @@ pub table Fault      | subject: Str? | explanation: Str {
   part_load_exponent | "part"        | "load_exponent must be above 0 and at most 20"
   part_damage        | "part"        | "initial_mm2 must be from 0 to 1e9, and failure_mm2 from 1e-9 to 1e9"
   part_flakes        | "part"        | "flakes needs an entry, with each size_um from 1 and each share from 1e-9, up to 1e9"
+  part_dents         | "part"        | "dent_chance must be a curve of chances, and dent_factor from 0 to 1e9"
   part_zone          | "part"        | "zone must be a zone"
   part_density       | "part"        | "density_kg_m3 must be from the oil's density to 1e9"
   plug_passage       | "plug"        | "passage must be a passage"

@@ -22,6 +22,8 @@ pub fn sample_gear() -> Part {
     initial_mm2: 0.0,
     failure_mm2: 50.0,
     flakes: [FlakeSize { size_um: 200, share: 1.0 }],
+    dent_chance: flat(1.0),
+    dent_factor: 2.0,
   }
 }
 

@@ -1,7 +1,7 @@
 // How a gear's or a bearing's surface is damaged, and when it sheds a flake.
 
 import math { pi }
-import ./curve { Point, is_amount, is_curve, is_positive, value_at }
+import ./curve { Point, is_amount, is_chance, is_curve, is_positive, value_at }
 import ./problem { insist }
 
 // A gear holds how many other gears it meshes with, and a bearing how many rollers it has.
@@ -28,6 +28,11 @@ pub data Part {
   // The damage at which the part counts as failed.
   failure_mm2: F64,
   flakes: List<FlakeSize>,
+  // x is the size in µm of another part's particle, and y its chance of denting this one each time
+  // that it enters the zone while the gearbox is turning under load.
+  dent_chance: List<Point>,
+  // A dent's damage, as a multiple of the particle's area.
+  dent_factor: F64,
 }
 
 const max_load_exponent = 20.0
@@ -39,6 +44,7 @@ pub fn Part.check(self, index: Int) {
   insist(0.0 < @load_exponent <= max_load_exponent, :part_load_exponent, index)
   insist(is_amount(@initial_mm2) and is_positive(@failure_mm2), :part_damage, index)
   insist(not @flakes.is_empty() and @flakes.all(flake => flake.is_valid()), :part_flakes, index)
+  insist(is_curve(@dent_chance, is_chance) and is_amount(@dent_factor), :part_dents, index)
 }
 
 fn FlakeSize.is_valid(self) -> Bool { 1 <= @size_um <= 1_000_000_000 and is_positive(@share) }
@@ -73,6 +79,7 @@ pub type Surface {
   pub readonly part: Part,
   pub readonly damage_mm2: F64,
   pub readonly failed_at: Int?,
+  pub readonly dents: Size = 0,
   // The damage that has grown under load, which is what turns into flakes.
   worn_mm2: F64 = 0.0,
   sheddings: List<Shedding>,
@@ -99,6 +106,12 @@ pub fn Surface.wear(edit self, duty: F64, now: Int) {
   growth_mm2 = value_at(@part.wear, @damage_mm2) * duty
   @worn_mm2 += growth_mm2
   @add_damage(growth_mm2, now)
+}
+
+// A dent takes off no metal, but it moves the surface along its wear curve.
+pub fn Surface.dent(edit self, size_um: Size, now: Int) {
+  @dents += 1
+  @add_damage(flake_area_mm2(size_um) * @part.dent_factor, now)
 }
 
 fn Surface.add_damage(edit self, area_mm2: F64, now: Int) {

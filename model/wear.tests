@@ -73,6 +73,8 @@ test "a bad part is refused by its field" {
     (Part { ..good, flakes: [] }, Fault.part_flakes),
     (Part { ..good, flakes: [FlakeSize { size_um: 0, share: 1.0 }] }, Fault.part_flakes),
     (Part { ..good, flakes: [FlakeSize { size_um: 9, share: 0.0 }] }, Fault.part_flakes),
+    (Part { ..good, dent_chance: flat(1.1) }, Fault.part_dents),
+    (Part { ..good, dent_factor: -1.0 }, Fault.part_dents),
   )
 
   expect part.check(4) fails Problem { fault, index: 4 }
