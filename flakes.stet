@@ -8,6 +8,7 @@ import ./model/debris { Debris, Particle, catch_um }
 import ./model/design { Design, Leg }
 import ./model/drift { Current, Drift, Oil, currents }
 import ./model/problem { Problem, insist }
+import ./model/report { Report, filter_reports, part_reports, plug_reports }
 import ./model/traps { Traps }
 import ./model/wear { Surface }
 
@@ -53,6 +54,23 @@ export fn Gearbox.fly(edit self, legs: [Leg]) fails Problem {
 export fn Gearbox.change_oil(edit self) {
   @debris.drain_oil()
   @drift.forget_floating()
+}
+
+// The results so far. The report is the caller's, and later flying doesn't change it.
+export fn Gearbox.report(self) -> Report {
+  // **No false or missed warning.**
+  claim result.plugs.size == @traps.plugs.size
+  claim every at, fitted in @traps.plugs {
+    result.plugs[at].is_warning
+      == (catch_um(@particles(), at) * fitted.plug.reach_percent >= fitted.plug.gap_um * 100)
+  }
+
+  Report {
+    seconds: @seconds,
+    parts: part_reports(@surfaces, @debris.particles),
+    plugs: plug_reports(@traps, @debris.particles),
+    filters: filter_reports(@traps, @debris.particles),
+  }
 }
 
 // Every particle, in the order that they were shed.

@@ -1,6 +1,7 @@
 import ./model/curve { Point }
 import ./model/debris { State }
 import ./model/problem { Fault }
+import ./model/report { Tally, Whereabouts }
 import ./model/samples {
   cruise, flat, idle, pipe, ring, sample_gear, sample_oil, starved, sure_filter, sure_plug,
 }
@@ -43,7 +44,7 @@ test "in still oil, everything sinks" {
 
 test "after an oil change the damage remains, and the sludge dirties the new oil" {
   var gearbox = flown(ring(), [cruise(600), idle(1)])
-  damage_mm2 = gearbox.surfaces[0].damage_mm2
+  damage_mm2 = gearbox.report().parts[0].damage_mm2
   afloat = gearbox.particles().count(particle => particle.state is :suspended(_))
   gearbox.change_oil()
   expect not gearbox.particles().any(particle => particle.state is :suspended(_))
@@ -51,7 +52,7 @@ test "after an oil change the damage remains, and the sludge dirties the new oil
   gearbox.fly([idle(600)])
   expect gearbox.particles().any(particle => particle.state is :suspended(_))
   expect afloat > 0 and gearbox.particles().count(particle => particle.state is :drained) == afloat
-  expect gearbox.surfaces[0].damage_mm2 == damage_mm2
+  expect gearbox.report().parts[0].damage_mm2 == damage_mm2
 }
 
 test "a plug warns in the very second that its catch can bridge its gap" {
@@ -59,13 +60,13 @@ test "a plug warns in the very second that its catch can bridge its gap" {
   plug = Plug { ..sure_plug(0), gap_um, reach_percent }
   var gearbox = Gearbox.new(Design { ..ring(), plugs: [plug] }, 1)
   while gearbox.count(:caught(:plug(0))) < needed {
-    expect gearbox.traps.plugs[0].warning_times.is_empty()
+    expect gearbox.report().plugs[0].warning_times.is_empty()
     gearbox.fly([cruise(1)])
   }
 
-  bridged_at = gearbox.seconds
+  bridged_at = gearbox.report().seconds
   gearbox.fly([cruise(100)])
-  expect gearbox.traps.plugs[0].warning_times == [bridged_at]
+  expect gearbox.report().plugs[0].warning_times == [bridged_at]
 }
 
 test "a filter hides damage from a plug behind it, but not from one in its own passage" {
@@ -102,7 +103,13 @@ test "a full filter is bypassed" {
   filter = Filter { ..sure_filter(0), capacity_mm2: 0.3 }
   gearbox =
     flown(Design { ..ring(), plugs: [sure_plug(1)], filters: [filter] }, [cruise(600), idle(9000)])
-  expect gearbox.count(:caught(:filter(0))) == 10 and gearbox.count(:caught(:plug(0))) == 180
+  results = gearbox.report()
+  expect results.filters[0].caught == [Tally { size_um: 200, source: 0, count: 10 }]
+  expect results.plugs[0].caught == [Tally { size_um: 200, source: 0, count: 180 }]
+  expect results.parts[0].shed == Whereabouts { on_plugs: 180, in_filters: 10 }
+  expect results.filters[0].load_mm2.is_near(0.31416, 1.0e-4)
+  expect results.filters[0].bypassed_at is some(full)
+    and 32 < full < results.plugs[0].warning_times[0]
 }
 
 // The ring, with a second part that doesn't wear until it has been dented. Each of the first part's
@@ -118,21 +125,22 @@ fn ring_with_sound_part(zone: Int) -> Design {
 
 test "dents start a sound part wearing, unless the filter is in front of it" {
   exposed = flown(ring_with_sound_part(2), [cruise(3000)])
-  expect exposed.surfaces[1].dents > 0 and exposed.particles().any(particle => particle.source == 1)
+  expect exposed.report().parts[1].dents > 0
+    and exposed.particles().any(particle => particle.source == 1)
 
   sheltered = flown(ring_with_sound_part(0), [cruise(3000)])
-  expect sheltered.surfaces[1].damage_mm2 == 0.0
+  expect sheltered.report().parts[1].damage_mm2 == 0.0
 }
 
 test "a part is dented only while it's turning under load" {
   (torque, speed, dents) = each((0.01, 1.0, 9), (0.0, 1.0, 0), (1.0, 0.0, 0))
   gearbox = flown(ring_with_sound_part(2), [starved(30), Leg { ..cruise(9000), torque, speed }])
-  expect gearbox.surfaces[1].dents == dents
-  expect gearbox.surfaces[1].damage_mm2.is_near(F64(dents) * 2.0 * 0.031416, 1.0e-4)
+  expect gearbox.report().parts[1].dents == dents
+  expect gearbox.report().parts[1].damage_mm2.is_near(F64(dents) * 2.0 * 0.031416, 1.0e-4)
 }
 
 test "a part isn't dented by its own flakes" {
-  expect flown(ring(), [cruise(600)]).surfaces[0].dents == 0
+  expect flown(ring(), [cruise(600)]).report().parts[0].dents == 0
 }
 
 test "another seed takes the flakes elsewhere" {
@@ -144,7 +152,7 @@ test "the clock stops for good at max_particles" {
   var gearbox = Gearbox.new(Design { ..ring(), max_particles: 3 }, 1)
   for _ in 0..2 {
     expect gearbox.fly([cruise(600)]) fails Problem { fault: :too_many_particles, .. }
-    expect gearbox.particles().size == 3 and gearbox.seconds == 13
+    expect gearbox.particles().size == 3 and gearbox.report().seconds == 13
   }
 }
 
@@ -159,7 +167,7 @@ test "if one leg is bad, none is flown" {
 
   var gearbox = Gearbox.new(ring(), 1)
   expect gearbox.fly([cruise(60), leg]) fails Problem { fault, index: 1 }
-  expect gearbox.seconds == 0
+  expect gearbox.report().seconds == 0
 }
 
 test "a bad design is refused by its field" {
