@@ -4,7 +4,7 @@
 import random { Rng }
 import ./model/circuit { Circuit }
 import ./model/curve { value_at }
-import ./model/debris { Debris, Particle, catch_um }
+import ./model/debris { Debris, Holder, Particle, catch_um }
 import ./model/design { Design, Leg }
 import ./model/drift { Current, Drift, Oil, currents }
 import ./model/problem { Problem, insist }
@@ -56,6 +56,24 @@ export fn Gearbox.change_oil(edit self) {
   @drift.forget_floating()
 }
 
+// Wipes a plug, which ends its warning. What was on it counts as drained.
+export fn Gearbox.clean_plug(edit self, plug: Int) fails Problem {
+  insist(0 <= plug < @traps.plugs.size, :no_such_plug, plug)
+  @empty(:plug(plug))
+}
+
+// Fits a new filter, with its bypass closed. What was in the old one counts as drained.
+export fn Gearbox.replace_filter(edit self, filter: Int) fails Problem {
+  insist(0 <= filter < @traps.filters.size, :no_such_filter, filter)
+  @empty(:filter(filter))
+}
+
+// Gives every passage a new flow_l_min, as when a jet blocks and its oil goes another way. If the
+// flows are refused, the old ones stay.
+export fn Gearbox.set_flows(edit self, flows_l_min: [F64]) fails Problem {
+  @circuit = @circuit.with_flows(flows_l_min)
+}
+
 // The results so far. The report is the caller's, and later flying doesn't change it.
 export fn Gearbox.report(self) -> Report {
   // **No false or missed warning.**
@@ -75,6 +93,11 @@ export fn Gearbox.report(self) -> Report {
 
 // Every particle, in the order that they were shed.
 export fn Gearbox.particles(self) -> [Particle] { @debris.particles }
+
+fn Gearbox.empty(edit self, holder: Holder) {
+  @debris.discard_catch(holder)
+  @traps.empty(holder)
+}
 
 fn Gearbox.fly_leg(edit self, leg: Leg) {
   zone_currents = currents(@circuit, @oil, leg.pump, leg.oil_celsius)

@@ -1,7 +1,7 @@
 import ./model/curve { Point }
 import ./model/debris { State }
 import ./model/problem { Fault }
-import ./model/report { Tally, Whereabouts }
+import ./model/report { FilterReport, PlugReport, Tally, Whereabouts }
 import ./model/samples {
   cruise, flat, idle, pipe, ring, sample_gear, sample_oil, starved, sure_filter, sure_plug,
 }
@@ -141,6 +141,55 @@ test "a part is dented only while it's turning under load" {
 
 test "a part isn't dented by its own flakes" {
   expect flown(ring(), [cruise(600)]).report().parts[0].dents == 0
+}
+
+test "a warning outlasts an oil change, ends when the plug is cleaned, and comes back" {
+  var gearbox = flown(Design { ..ring(), plugs: [sure_plug(0)] }, [cruise(100), idle(600)])
+  gearbox.change_oil()
+  before = gearbox.report().plugs[0]
+  expect before.is_warning
+
+  gearbox.clean_plug(0)
+  expect gearbox.report().plugs[0] == PlugReport { ..before, is_warning: false, caught: [] }
+  expect gearbox.report().parts[0].shed == Whereabouts { drained: 31 }
+
+  gearbox.fly([cruise(100)])
+  expect gearbox.report().plugs[0].warning_times is [first, second] and first < 100 and second > 700
+}
+
+test "a new filter catches again" {
+  filter = Filter { ..sure_filter(0), capacity_mm2: 0.3 }
+  var gearbox = flown(Design { ..ring(), filters: [filter] }, [cruise(100)])
+  gearbox.replace_filter(0)
+  expect gearbox.report().filters == [FilterReport { load_mm2: 0.0, bypassed_at: none, caught: [] }]
+
+  gearbox.fly([cruise(100)])
+  expect gearbox.report().parts[0].shed is Whereabouts { in_filters: 10, drained: 10, .. }
+}
+
+test "a blocked jet strands a part's flakes until it's cleared" {
+  design = Design { ..ring(), passages: ring().passages + [pipe(2, 1, 0.0)], plugs: [sure_plug(1)] }
+  var gearbox = Gearbox.new(design, 1)
+  gearbox.set_flows([0.0, 6.0, 0.0, 6.0])
+  gearbox.fly([cruise(600)])
+  expect gearbox.count(:suspended(0)) == 190 and not gearbox.report().plugs[0].is_warning
+
+  gearbox.set_flows([6.0, 6.0, 6.0, 0.0])
+  gearbox.fly([idle(9000)])
+  expect gearbox.report().parts[0].shed == Whereabouts { on_plugs: 190 }
+}
+
+test "a service that's refused changes nothing" {
+  design = Design { ..ring(), plugs: [sure_plug(1)], filters: [sure_filter(1)] }
+  var gearbox = flown(design, [cruise(100)])
+  index = each(-1, 1)
+  expect gearbox.clean_plug(index) fails Problem { fault: :no_such_plug, index }
+  expect gearbox.replace_filter(index) fails Problem { fault: :no_such_filter, index }
+  expect gearbox.set_flows([6.0, 6.0]) fails Problem { fault: :flow_count, .. }
+  expect gearbox.set_flows([6.0, 0.0, 6.0]) fails Problem { fault: :zone_balance, index: 1 }
+
+  gearbox.fly([cruise(100)])
+  expect gearbox.report() == flown(design, [cruise(200)]).report()
 }
 
 test "another seed takes the flakes elsewhere" {

@@ -47,6 +47,13 @@ pub fn Circuit.new(zones: [Zone], passages: [Passage]) -> Circuit {
   Circuit { zones, passages, outlets }
 }
 
+pub fn Circuit.with_flows(self, flows_l_min: [F64]) -> Circuit {
+  insist(flows_l_min.size == @passages.size, :flow_count)
+  passages =
+    List.filled_by(@passages.size, at => Passage { ..@passages[at], flow_l_min: flows_l_min[at] })
+  Circuit.new(@zones, passages)
+}
+
 fn Passage.check(self, index: Int, zone_count: Int) {
   insist(0 <= @from < zone_count and 0 <= @to < zone_count, :passage_ends, index)
   insist(is_amount(@flow_l_min), :passage_flow, index)

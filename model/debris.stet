@@ -96,3 +96,14 @@ pub fn Debris.drain_oil(edit self) {
     if particle.state is :suspended(_) { particle.state = :drained }
   }
 }
+
+pub fn Debris.discard_catch(edit self, holder: Holder) {
+  claim @particles.size == old @particles.size
+  claim every id, was in old @particles {
+    @particles[id].state == if was.state == :caught(holder) { :drained } else { was.state }
+  }
+
+  for edit particle in @particles {
+    if particle.state == :caught(holder) { particle.state = :drained }
+  }
+}

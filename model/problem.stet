@@ -30,6 +30,9 @@ pub table Fault      | subject: Str? | explanation: Str {
   leg_seconds        | "leg"         | "seconds can't be negative"
   leg_fractions      | "leg"         | "torque, speed and pump must be from 0 to 1e9"
   leg_temperature    | "leg"         | "oil_celsius must be from -1e9 to 1e9"
+  no_such_plug       | "plug"        | "the design has no such plug"
+  no_such_filter     | "filter"      | "the design has no such filter"
+  flow_count         | none          | "there must be one flow for each passage"
   too_many_particles | none          | "the gearbox can't wear further without going over max_particles"
 }
 

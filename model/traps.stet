@@ -44,6 +44,7 @@ pub type FittedPlug {
   pub readonly is_warning: Bool = false,
   pub readonly warning_times: List<Int> = [],
 }
+  claim @plug.gap_um > 0
   // **No false or missed warning.**
   claim @is_warning == (@catch_um * @plug.reach_percent >= @plug.gap_um * 100)
 
@@ -64,6 +65,8 @@ fn FittedPlug.hold(edit self, size_um: Size, now: Int) {
   @is_warning = is_bridged
 }
 
+fn FittedPlug.clean(edit self) { (@catch_um, @is_warning) = (0, false) }
+
 pub type FittedFilter {
   pub readonly filter: Filter,
   pub readonly load_mm2: F64 = 0.0,
@@ -74,6 +77,8 @@ fn FittedFilter.hold(edit self, size_um: Size, now: Int) {
   @load_mm2 += flake_area_mm2(size_um)
   if @load_mm2 >= @filter.capacity_mm2 { @bypassed_at = now }
 }
+
+fn FittedFilter.renew(edit self) { (@load_mm2, @bypassed_at) = (0.0, none) }
 
 pub type Traps { pub readonly plugs: List<FittedPlug>, pub readonly filters: List<FittedFilter> }
 
@@ -118,5 +123,12 @@ pub fn Traps.hold(edit self, holder: Holder, size_um: Size, now: Int) {
   match holder {
     :plug(at) => @plugs[at].hold(size_um, now)
     :filter(at) => @filters[at].hold(size_um, now)
+  }
+}
+
+pub fn Traps.empty(edit self, holder: Holder) {
+  match holder {
+    :plug(at) => @plugs[at].clean()
+    :filter(at) => @filters[at].renew()
   }
 }
