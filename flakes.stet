@@ -4,7 +4,7 @@
 import random { Rng }
 import ./model/circuit { Circuit }
 import ./model/curve { value_at }
-import ./model/debris { Debris, Holder, Particle, catch_um }
+import ./model/debris { Debris, Holder, Particle, catch_um, keeps_particles, stays_within }
 import ./model/design { Design, Leg }
 import ./model/drift { Current, Drift, Oil, currents }
 import ./model/problem { Problem, insist }
@@ -23,6 +23,13 @@ pub type Gearbox {
   rng: Rng,
   seconds: Int = 0,
 }
+  // **No particle is lost.**
+  claim every method { keeps_particles(old @debris.particles, @debris.particles) }
+  // **No repair.**
+  claim every method {
+    @surfaces.size == old @surfaces.size
+      and every at, was in old @surfaces { @surfaces[at].damage_mm2 >= was.damage_mm2 }
+  }
   // **No false or missed warning.** The total that a plug goes by is that of the particles on it.
   claim every at, fitted in @traps.plugs { fitted.catch_um == catch_um(@debris.particles, at) }
 
@@ -46,12 +53,22 @@ export fn Gearbox.new(design: Design, seed: u64) -> Gearbox fails Problem {
 // Flies the legs in order. If any of them is invalid, none is flown. A `too_many_particles` stops
 // the clock partway, for good, and the results up to then can still be read.
 export fn Gearbox.fly(edit self, legs: [Leg]) fails Problem {
+  // **Only with the flow.** No particle gets out of a group of zones that no oil flows out of.
+  claim every group: List<Int> {
+    if every leg in legs { (old @circuit).is_sealed(group, leg.pump) } {
+      stays_within(old @debris.particles, @debris.particles, group)
+    }
+  }
+
   for index, leg in legs { leg.check(index) }
   for leg in legs { @fly_leg(leg) }
 }
 
 // Drains the suspended particles with the old oil. Settled and caught ones stay where they are.
 export fn Gearbox.change_oil(edit self) {
+  // **No repair.**
+  claim identical(@surfaces, old @surfaces) and identical(@traps, old @traps)
+
   @debris.drain_oil()
   @drift.forget_floating()
 }
@@ -99,7 +116,15 @@ fn Gearbox.empty(edit self, holder: Holder) {
   @traps.empty(holder)
 }
 
+spec fn follows_flow(before: [Particle], after: [Particle], circuit: Circuit, pump: F64) -> Bool {
+  every group: List<Int> {
+    if circuit.is_sealed(group, pump) { stays_within(before, after, group) }
+  }
+}
+
 fn Gearbox.fly_leg(edit self, leg: Leg) {
+  claim follows_flow(old @debris.particles, @debris.particles, @circuit, leg.pump)
+
   zone_currents = currents(@circuit, @oil, leg.pump, leg.oil_celsius)
   duties = @surfaces.map(surface => surface.part.duty(leg.torque, leg.speed))
 
@@ -112,6 +137,8 @@ fn Gearbox.fly_leg(edit self, leg: Leg) {
 }
 
 fn Gearbox.shed_loose_flakes(edit self) {
+  claim every id, was in old @debris.particles { @debris.particles.get(id) == was }
+
   for source in 0..@surfaces.size {
     while @surfaces[source].has_loose_flake() {
       insist(@debris.particles.size < @max_particles, :too_many_particles)
@@ -123,6 +150,8 @@ fn Gearbox.shed_loose_flakes(edit self) {
 }
 
 fn Gearbox.move(edit self, id: Size, leg: Leg, zone_currents: [Current]) {
+  claim follows_flow(old @debris.particles, @debris.particles, @circuit, leg.pump)
+
   if @debris.particles[id].state is :suspended(zone) {
     if leg.pump > 0.0 and @rng.chance(zone_currents[zone].chance_to_carry(@sinking_speed(id))) {
       @carry_off(id, zone, leg)

@@ -15,13 +15,6 @@ pub data Particle {
   state: State,
 }
 
-pub fn State.zone(self) -> Size? {
-  match self {
-    :suspended(zone) | :settled(zone) => zone
-    :caught(_) | :drained => none
-  }
-}
-
 // A particle's id is its position in the list.
 pub type Debris { pub readonly particles: List<Particle> }
   // **No particle is lost.**
@@ -34,6 +27,17 @@ pub spec fn keeps_particles(before: [Particle], after: [Particle]) -> Bool {
       and after[id].size_um == was.size_um
       and (was.state is not :drained or after[id].state is :drained)
   }
+}
+
+// A particle is in a zone outside the group only if it already was.
+pub spec fn stays_within(before: [Particle], after: [Particle], group: [Int]) -> Bool {
+  before.size <= after.size and every id, was in before {
+    if is_outside(after[id], group) { is_outside(was, group) }
+  }
+}
+
+spec fn is_outside(particle: Particle, group: [Int]) -> Bool {
+  particle.state is :suspended(zone) | :settled(zone) and not group.has(zone)
 }
 
 // The sum of the sizes of the particles on a plug.
