@@ -1,0 +1,169 @@
+// Tries the rules in NOTES.md on generated service lives, through the calls that C has.
+
+import ./flakes { Gearbox }
+import ./model/circuit { Passage, Zone }
+import ./model/debris { State }
+import ./model/design { Design, Leg }
+import ./model/drift { Oil }
+import ./model/problem { Problem }
+import ./model/samples { cruise, flat, pipe, ring, sample_gear, sure_plug }
+import ./model/traps { Filter, Plug }
+import ./model/wear { FlakeSize, Part }
+
+// The ring, with a relief passage from the gallery back to the sump.
+fn busy_design() -> Design {
+  Design {
+    ..ring(),
+    passages: ring().passages + [pipe(2, 1, 0.0)],
+    parts: [
+      sample_gear(),
+      Part { ..sample_gear(), zone: 2, flakes: [FlakeSize { size_um: 100, share: 1.0 }] },
+      Part { ..sample_gear(), zone: 1, is_magnetic: false },
+    ],
+    plugs: [0, 1, 3].map(at => Plug {
+      ..sure_plug(at),
+      capture: flat(0.3),
+      gap_um: 400,
+      reach_percent: 80,
+    }),
+    filters: [Filter { passage: 1, capture: flat(0.5), capacity_mm2: 0.1 }],
+  }
+}
+
+table Routing | flows: [F64; 4] {
+  usual       | [6.0, 6.0, 6.0, 0.0]
+  divided     | [20.0, 60.0, 20.0, 40.0]
+  jet_blocked | [0.0, 6.0, 0.0, 6.0]
+  dry         | [0.0, 0.0, 0.0, 0.0]
+}
+
+type PlugNumber = Int where 0 <= it < 3
+type Step = fly(u8, Bool) | route(Routing) | change_oil | clean_plug(PlugNumber) | replace_filter
+
+fn perform(edit gearbox: Gearbox, step: Step) {
+  match step {
+    :fly(seconds, is_starved) =>
+      gearbox.fly([Leg { ..cruise(seconds), pump: if is_starved { 0.0 } else { 1.0 } }])
+    :route(routing) => gearbox.set_flows(routing.flows)
+    :change_oil => gearbox.change_oil()
+    :clean_plug(plug) => gearbox.clean_plug(plug)
+    :replace_filter => gearbox.replace_filter(0)
+  }
+}
+
+fn second_by_second(steps: [Step]) -> List<Step> {
+  steps.flat_map(step => match step {
+    :fly(seconds, is_starved) => List.filled(seconds, Step.fly(1, is_starved))
+    else => List.filled(1, step)
+  })
+}
+
+fn is_possible_in_a_second(design: Design, flowing: [Passage], was: State, now: State) -> Bool {
+  was == now or match (was, now) {
+    (:suspended(from), :settled(to)) | (:settled(from), :suspended(to)) => from == to
+    (:suspended(from), :suspended(to)) =>
+      flowing.any(passage => passage.from == from and passage.to == to)
+    (:suspended(from), :caught(holder)) => {
+      passage = design.passages[
+        match holder {
+          :plug(at) => design.plugs[at].passage
+          :filter(at) => design.filters[at].passage
+        }
+      ]
+      passage.from == from and flowing.has(passage)
+    }
+    else => false
+  }
+}
+
+test "in each second, a particle goes along one flowing passage at most" (
+  steps: List<Step>,
+  seed: u64,
+) {
+  design = busy_design()
+  var gearbox = Gearbox.new(design, seed), routing = Routing.usual
+  for step in second_by_second(steps) {
+    before = gearbox.particles().map(particle => particle.state)
+    perform(edit gearbox, step)
+    if step is :route(chosen) { routing = chosen }
+    :fly(_, is_starved) = step else continue
+
+    flowing = [0, 1, 2, 3]
+      .filter(at => routing.flows[at] > 0.0 and not is_starved)
+      .map(at => design.passages[at])
+    for id, particle in gearbox.particles() {
+      was = before.get(id) else State.suspended(design.parts[particle.source].zone)
+      expect is_possible_in_a_second(design, flowing, was, particle.state)
+    }
+  }
+}
+
+test "the warning times are just when the reported catch grew enough" (
+  steps: List<Step>,
+  seed: u64,
+) {
+  var gearbox = Gearbox.new(busy_design(), seed), was_bridged = [false; 3]
+  var times = List.filled_by(3, _ => List<Int>())
+  for step in second_by_second(steps) {
+    perform(edit gearbox, step)
+    report = gearbox.report()
+    for at, plug in report.plugs {
+      is_bridged = plug.caught.sum(row => row.size_um * row.count) >= 500
+      if is_bridged and not was_bridged[at] { times[at].push(report.seconds) }
+      was_bridged[at] = is_bridged
+      expect plug.is_warning == is_bridged and plug.warning_times == times[at]
+    }
+  }
+}
+
+test "splitting the flying into more calls changes nothing" (steps: List<Step>, seed: u64) {
+  var whole = Gearbox.new(busy_design(), seed), split = Gearbox.new(busy_design(), seed)
+  for step in steps { perform(edit whole, step) }
+  for step in second_by_second(steps) { perform(edit split, step) }
+  expect whole.particles() == split.particles() and whole.report() == split.report()
+}
+
+// A number at an end of its range, or an ordinary one.
+table Extreme | amount: F64 | positive: F64 | chance: F64 | size_um: Int {
+  least       | 0.0         | 1.0e-9        | 0.0         | 1
+  tiny        | 5.0e-324    | 1.0e-9        | 5.0e-324    | 2
+  ordinary    | 1.0         | 1.0           | 0.5         | 200
+  most        | 1.0e9       | 1.0e9         | 1.0         | 1_000_000_000
+}
+
+test "no mix of extreme numbers panics or overflows" (
+  oil: [Extreme; 2],
+  zone: [Extreme; 4],
+  part: [Extreme; 7],
+  leg: [Extreme; 3],
+) {
+  gear = Part {
+    ..sample_gear(),
+    kind: :gear(part[0].size_um),
+    density_kg_m3: max(part[1].positive, oil[0].positive),
+    rpm: part[2].amount,
+    wear: flat(part[3].amount),
+    load_exponent: 20.0,
+    flakes: [FlakeSize { size_um: part[4].size_um, share: part[5].positive }],
+    dent_factor: part[6].amount,
+  }
+
+  design = Design {
+    ..ring(),
+    oil: Oil { density_kg_m3: oil[0].positive, viscosity: flat(oil[1].positive) },
+    zones: [
+      Zone { volume_l: zone[0].positive, floor_cm2: zone[1].amount, lift: flat(zone[2].chance) },
+    ],
+    passages: [pipe(0, 0, zone[3].amount)],
+    parts: [gear, Part { ..sample_gear(), density_kg_m3: gear.density_kg_m3 }],
+    max_particles: 100,
+  }
+
+  wild = Leg { ..cruise(20), torque: leg[0].amount, speed: leg[1].amount, pump: leg[2].amount }
+  var gearbox = Gearbox.new(design, 1)
+  gearbox.fly([cruise(10), wild]) catch Problem { fault: :too_many_particles, .. } {
+    expect gearbox.particles().size == 100
+  }
+
+  expect gearbox.report().parts.all(worn => worn.damage_mm2.is_finite())
+}
