@@ -1,0 +1,13 @@
+#!/bin/sh
+# Builds the library for C, and runs its callers under the sanitizers.
+set -eu
+
+stet build --lib c flakes.stet -o dist/c
+
+compile() {
+  cc -O1 -Wall -Wextra -Werror -fsanitize=address,undefined -fno-sanitize-recover=all \
+    -iquote dist/c -iquote hosts/c "$1" dist/c/flakes_rt.c dist/c/libflakes.a -pthread -o "$2"
+}
+
+compile hosts/c/test_api.c dist/test_api
+dist/test_api
