@@ -17,3 +17,18 @@
 4. Changing the oil never repairs damage, and neither does anything else.
 5. A reported catch is just what that plug or filter holds, sorted by size and then by source.
 6. The same design, seed and flying give the same results, however the flying is split into calls.
+
+## Other rules
+- A zone's flows in and out must agree to within 1%, in the design and in `set_flows`.
+- The caller's measurements may be at most 1e9, and a load exponent at most 20, so that nothing
+  overflows. A part can't be less dense than the oil.
+- A call that's refused for bad input changes nothing.
+- If a flake would go over the design's `max_particles`, `fly` fails and the clock stops for good.
+  The results up to then can still be read.
+- A flake enters the oil in the second after it wears loose. Dents and initial damage shed nothing.
+- A part is dented only while the torque and the speed are above zero, and only by a particle that
+  enters its zone, so not at once by one that a neighbor sheds there.
+- A part that has failed goes on wearing.
+- In one passage, a particle meets the plugs before the filters, each in the design's order.
+- A plug or a filter never lets go of a particle until it's serviced. A plug never fills up.
+- Cleaning a plug ends its warning and keeps its earlier warning times.

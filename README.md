@@ -2,3 +2,108 @@
 
 A library for C programs. It wears a simulated gearbox and carries the particles through its oil
 passages, to show which damage reaches a magnetic plug and which hides in the filter.
+
+You supply gears, bearings, oil passages, plugs, filters and wear curves, and then fly the gearbox.
+You get each plug's warning times and its catch, sorted by size and source. The results are only as
+good as your curves: nothing here has been checked against a real gearbox.
+
+## Build it
+    stet release flakes.stet --lib c -o out
+    cc -O2 -iquote out hosts/c/compare_plugs.c out/libflakes.a -o out/compare_plugs
+    out/compare_plugs
+
+That caller tries five places for a plug in a made-up helicopter gearbox, with three seeds each. It
+takes about a second, and [its output](hosts/c/compare_plugs.txt) begins:
+
+    Hours of warning before the first failure, by pitted part
+    plug                input pinion  planet bearing    mast bearing     bronze cage
+    input drain           158 to 178   missed 3 of 3   missed 3 of 3   missed 3 of 3
+    mast drain         missed 3 of 3   missed 3 of 3      175 to 232   missed 3 of 3
+    planet drain       missed 3 of 3   missed 1 of 3        55 to 75   missed 3 of 3
+    pump inlet              22 to 66   missed 3 of 3   missed 1 of 3   missed 3 of 3
+    after the filter   missed 3 of 3   missed 3 of 3   missed 3 of 3   missed 3 of 3
+
+## Call it
+out/flakes.h describes the records and their units. Save this as first.c, and compile it with
+`cc -iquote out -iquote hosts/c first.c out/libflakes.a`.
+
+```c
+#include "flakes.h"
+#include "lists.h"
+#include <stdio.h>
+
+int main(void) {
+  flakes_Zone zones[] = {{.volume_l = 5, .floor_cm2 = 300, .lift = CURVE({0, 0.01})}};
+  flakes_Passage passages[] = {{.from = 0, .to = 0, .flow_l_min = 20}};
+  flakes_Part parts[] = {{
+      .kind = {.kind = flakes_Kind_gear, .gear = 1}, .zone = 0, .rpm = 6000,
+      .density_kg_m3 = 7800, .is_magnetic = true, .failure_mm2 = 50,
+      .wear = CURVE({0, 0.1}, {50, 5}), .load_exponent = 4,
+      .flakes = SIZES({100, 1}, {500, 9}), .dent_chance = CURVE({0, 0})}};
+  flakes_Plug plugs[] = {
+      {.passage = 0, .capture = CURVE({0, 0.5}), .gap_um = 1500, .reach_percent = 60}};
+  flakes_Design design = {
+      .oil = {.density_kg_m3 = 980, .viscosity = CURVE({40, 25}, {100, 5})},
+      .zones = LIST(zones), .passages = LIST(passages), .parts = LIST(parts),
+      .plugs = LIST(plugs), .max_particles = 1000000};
+
+  flakes_GearboxOrProblem made = flakes_Gearbox_new(&design, 1);
+  if (made.kind != flakes_GearboxOrProblem_ok) return 1;
+
+  flakes_Leg cruise = {.seconds = 50 * 3600, .torque = 1, .speed = 1, .pump = 1, .oil_celsius = 90};
+  flakes_NothingOrProblem flown = flakes_Gearbox_fly(&made.ok, (flakes_LegSlice){&cruise, 1});
+  if (flown.kind != flakes_NothingOrProblem_ok) return 1;
+
+  flakes_Report report = flakes_Gearbox_report(&made.ok);
+  flakes_PlugReport plug = report.plugs.data[0];
+  if (plug.is_warning) printf("warned after %.1f hours\n", plug.warning_times.data[0] / 3600.0);
+
+  flakes_drop_Report(&report);
+  flakes_drop_Gearbox(&made.ok);
+}
+```
+
+| `flakes_Gearbox_…` | What it does |
+|-|-|
+| `new` | Makes a gearbox from a design and a seed |
+| `fly` | Runs it through legs, each with a torque, speed, pump delivery and oil temperature |
+| `change_oil`, `clean_plug`, `replace_filter` | Drains the particles that are in that one thing |
+| `set_flows` | Reroutes the oil, as when a jet blocks |
+| `report` | Gives warning times, catches, damage, failure times and where each part's flakes are |
+| `particles` | Lends every particle's source, size and state, until the gearbox next changes |
+
+A bad number comes back as a `flakes_Problem`, which `flakes_Problem_message` puts in words. Free
+each gearbox, report and message once, and use a gearbox on one thread at a time.
+
+Plugs compete for the same flakes, so compare places in separate gearboxes, over several seeds.
+
+## The model
+- **Curves** are straight between their points, and level beyond their ends.
+- **Wear.** Damage is an area, which grows by the part's curve with each load cycle. What wears away
+  comes off as discs, a tenth as thick as they're wide.
+- **Oil.** Each zone is well mixed. A particle either leaves with the flow or sinks at its Stokes
+  speed, and flowing oil may lift it again.
+- **Dents.** A particle that enters a zone may dent the other parts there, which adds to their damage.
+- **Plugs** catch only magnetic flakes. One warns while the sum of the sizes on it, times its
+  `reach_percent`, is at least its gap.
+- **Filters** catch any metal until they're full, and are then bypassed.
+- **Time** goes in whole seconds, and a particle moves at most once in each. So a zone holds a
+  particle up to a second longer than its flow alone would.
+
+On one core, 5,000 hours of a gearbox with 50 parts and 2 million particles took 10 s and 84 MB.
+Only suspended particles cost time, so a design with nothing to catch them is much slower.
+
+## What's proved
+- No call loses a particle, changes its source or size, or brings back a drained one. Its type gives
+  it exactly one of the four states.
+- A particle changes zone, or is caught, only by a passage that starts in its zone and has a flow,
+  with the pump running. None gets out of a group of zones that no oil flows out of.
+- A report says that a plug is warning exactly when the particles on it can bridge its gap.
+- No call lowers a part's damage, and an oil change leaves parts, plugs and filters as they were.
+- The tally of a catch is sorted by size and source, and counts each of its particles once. Putting
+  each tally under the right plug or filter in the report is only tested.
+
+These are only tested: the wear, shedding, settling, denting and capture rates, the filter's bypass,
+the times in a report, the refusal of bad input, that splitting a flight into more calls changes
+nothing, and the calls from C. Indexes and arithmetic are checked at run time. If such a check fails,
+or memory runs out, the C program aborts, unless it made the call inside `flakes_TRY`.

@@ -15,3 +15,8 @@ dist/test_api
 compile hosts/c/compare_plugs.c dist/compare_plugs
 dist/compare_plugs > dist/compare_plugs.txt
 diff hosts/c/compare_plugs.txt dist/compare_plugs.txt
+
+sed -n '/^```c$/,/^```$/p' README.md | sed '/^```/d' > dist/first.c
+compile dist/first.c dist/first
+dist/first > dist/first.txt
+echo 'warned after 16.2 hours' | diff - dist/first.txt
