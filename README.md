@@ -104,6 +104,8 @@ Only suspended particles cost time, so a design with nothing to catch them is mu
   each tally under the right plug or filter in the report is only tested.
 
 These are only tested: the wear, shedding, settling, denting and capture rates, the filter's bypass,
-the times in a report, the refusal of bad input, that splitting a flight into more calls changes
-nothing, and the calls from C. Indexes and arithmetic are checked at run time. If such a check fails,
-or memory runs out, the C program aborts, unless it made the call inside `flakes_TRY`.
+the times in a report, checking and taking in your design and flows, that splitting a flight into
+more calls changes nothing, and the calls from C.
+
+Indexes and arithmetic are checked at run time. If such a check fails, or memory runs out, the C
+program aborts, unless it made the call inside `flakes_TRY`.

@@ -2,7 +2,7 @@
 // damage reaches a magnetic plug and which hides in the filter.
 
 import random { Rng }
-import ./model/circuit { Circuit }
+import ./model/circuit { Circuit, is_outlet }
 import ./model/curve { value_at }
 import ./model/debris { Debris, Holder, Particle, catch_um, keeps_particles, stays_within }
 import ./model/design { Design, Leg }
@@ -168,6 +168,11 @@ fn Gearbox.move(edit self, id: Size, leg: Leg, zone_currents: [Current]) {
 fn Gearbox.carry_off(edit self, id: Size, zone: Size, leg: Leg) {
   proved require id < @debris.particles.size and @debris.particles[id].state == :suspended(zone)
   proved require leg.pump > 0.0
+
+  // **Only with the flow.** Whatever catches it is in a passage by which oil leaves the zone.
+  claim if @debris.particles[id].state is :caught(holder) {
+    is_outlet(@circuit.passages, @traps.passage_of(holder), zone)
+  }
 
   particle = @debris.particles[id]
   outlet = @circuit.pick_outlet(zone, edit @rng)

@@ -89,6 +89,13 @@ pub fn Traps.new(plugs: [Plug], filters: [Filter]) -> Traps {
   }
 }
 
+pub spec fn Traps.passage_of(self, holder: Holder) -> Int {
+  match holder {
+    :plug(at) => @plugs[at].plug.passage
+    :filter(at) => @filters[at].filter.passage
+  }
+}
+
 // Decides what catches a particle in a passage, if anything does. It meets the passage's plugs and
 // then its filters, each in the design's order.
 pub fn Traps.pick_holder(
