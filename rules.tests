@@ -1,8 +1,9 @@
 // Tries the rules in NOTES.md on generated service lives, through the calls that C has.
 
+import math { pi }
 import ./flakes { Gearbox }
 import ./model/circuit { Passage, Zone }
-import ./model/debris { State }
+import ./model/debris { Particle, State }
 import ./model/design { Design, Leg }
 import ./model/drift { Oil }
 import ./model/problem { Problem }
@@ -16,9 +17,14 @@ fn busy_design() -> Design {
     ..ring(),
     passages: ring().passages + [pipe(2, 1, 0.0)],
     parts: [
-      sample_gear(),
-      Part { ..sample_gear(), zone: 2, flakes: [FlakeSize { size_um: 100, share: 1.0 }] },
-      Part { ..sample_gear(), zone: 1, is_magnetic: false },
+      Part { ..sample_gear(), failure_mm2: 0.5 },
+      Part {
+        ..sample_gear(),
+        zone: 2,
+        flakes: [FlakeSize { size_um: 100, share: 1.0 }],
+        failure_mm2: 0.2,
+      },
+      Part { ..sample_gear(), zone: 1, is_magnetic: false, failure_mm2: 1.5 },
     ],
     plugs: [0, 1, 3].map(at => Plug {
       ..sure_plug(at),
@@ -26,7 +32,10 @@ fn busy_design() -> Design {
       gap_um: 400,
       reach_percent: 80,
     }),
-    filters: [Filter { passage: 1, capture: flat(0.5), capacity_mm2: 0.1 }],
+    filters: [
+      Filter { passage: 1, capture: flat(0.5), capacity_mm2: 0.1 },
+      Filter { passage: 2, capture: flat(0.2), capacity_mm2: 0.05 },
+    ],
   }
 }
 
@@ -38,7 +47,14 @@ table Routing | flows: [F64; 4] {
 }
 
 type PlugNumber = Int where 0 <= it < 3
-type Step = fly(u8, Bool) | route(Routing) | change_oil | clean_plug(PlugNumber) | replace_filter
+type FilterNumber = Int where 0 <= it < 2
+
+type Step =
+  | fly(u8, Bool)
+  | route(Routing)
+  | change_oil
+  | clean_plug(PlugNumber)
+  | replace_filter(FilterNumber)
 
 fn perform(edit gearbox: Gearbox, step: Step) {
   match step {
@@ -47,7 +63,7 @@ fn perform(edit gearbox: Gearbox, step: Step) {
     :route(routing) => gearbox.set_flows(routing.flows)
     :change_oil => gearbox.change_oil()
     :clean_plug(plug) => gearbox.clean_plug(plug)
-    :replace_filter => gearbox.replace_filter(0)
+    :replace_filter(filter) => gearbox.replace_filter(filter)
   }
 }
 
@@ -113,6 +129,64 @@ test "the warning times are just when the reported catch grew enough" (
       was_bridged[at] = is_bridged
       expect plug.is_warning == is_bridged and plug.warning_times == times[at]
     }
+  }
+}
+
+test "a filter's load is the area of its reported catch, and it's bypassed once that fills it" (
+  steps: List<Step>,
+  seed: u64,
+) {
+  design = busy_design()
+  var gearbox = Gearbox.new(design, seed), full_at = List<Int?>.filled(2, none)
+  for step in second_by_second(steps) {
+    perform(edit gearbox, step)
+    report = gearbox.report()
+    for at, filter in report.filters {
+      area_mm2 = filter.caught.sum(row => F64(row.count) * pi * (F64(row.size_um) / 2000.0).powi(2))
+      is_full = area_mm2 >= design.filters[at].capacity_mm2
+      full_at[at] = if is_full { full_at[at] else report.seconds } else { none }
+      expect filter.load_mm2.is_near(area_mm2, 1.0e-12) and filter.bypassed_at == full_at[at]
+    }
+  }
+}
+
+test "each part fails just when its reported damage reaches its own limit" (
+  steps: List<Step>,
+  seed: u64,
+) {
+  design = busy_design()
+  var gearbox = Gearbox.new(design, seed), failed_at = List<Int?>.filled(3, none)
+  for step in second_by_second(steps) {
+    perform(edit gearbox, step)
+    report = gearbox.report()
+    for at, part in report.parts {
+      if part.damage_mm2 >= design.parts[at].failure_mm2 {
+        failed_at[at] = failed_at[at] else report.seconds
+      }
+
+      expect part.failed_at == failed_at[at]
+    }
+  }
+}
+
+test "a service drains what's in that one thing, and nothing else" (steps: List<Step>, seed: u64) {
+  var gearbox = Gearbox.new(busy_design(), seed)
+  gearbox.fly([cruise(200)])
+  for step in steps {
+    before = copy gearbox.particles()
+    perform(edit gearbox, step)
+    if step is :fly(_, _) { continue }
+
+    expect gearbox.particles() == before.map(was => {
+      is_drained = match step {
+        :change_oil => was.state is :suspended(_)
+        :clean_plug(plug) => was.state == :caught(:plug(plug))
+        :replace_filter(filter) => was.state == :caught(:filter(filter))
+        :fly(_, _) | :route(_) => false
+      }
+
+      Particle { ..was, state: if is_drained { :drained } else { was.state } }
+    })
   }
 }
 
