@@ -1,5 +1,6 @@
 import ./model/curve { Point }
 import ./model/debris { State }
+import ./model/drift { Oil }
 import ./model/problem { Fault }
 import ./model/report { FilterReport, PlugReport, Tally, Whereabouts }
 import ./model/samples {

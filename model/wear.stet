@@ -88,6 +88,11 @@ pub type Surface {
   // **No repair.**
   claim every method { @damage_mm2 >= old @damage_mm2 }
 
+// Every part is still there, with at least the damage that it had.
+pub spec fn keeps_damage(before: [Surface], after: [Surface]) -> Bool {
+  after.size == before.size and every at, was in before { after[at].damage_mm2 >= was.damage_mm2 }
+}
+
 pub fn Surface.new(part: Part) -> Surface {
   require part.initial_mm2 >= 0.0
 

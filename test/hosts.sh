@@ -1,8 +1,12 @@
 #!/bin/sh
-# Builds the library for C, and runs its callers under the sanitizers.
+# Releases the library for C, and runs its callers under the sanitizers.
 set -eu
 
-stet build --lib c flakes.stet -o dist/c
+stet release flakes.stet --lib c --no-tests -o dist/c
+
+# README.md calls every claim proved, and the header that a C programmer reads has to agree.
+grep -q 'Claims proved' dist/c/flakes.h
+if grep -A 3 'Claims.*not proved' dist/c/flakes.h; then exit 1; fi
 
 compile() {
   cc -O1 -Wall -Wextra -Werror -fsanitize=address,undefined -fno-sanitize-recover=all \

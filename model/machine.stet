@@ -1,0 +1,162 @@
+// A gearbox's whole state, and the only ways in which it can change.
+
+import random { Rng }
+import ./circuit { Circuit, is_outlet }
+import ./curve { value_at }
+import ./debris { Debris, Holder, Particle, catch_um, keeps_particles, stays_within }
+import ./design { Design, Leg }
+import ./drift { Current, Drift, Oil, currents }
+import ./problem { insist }
+import ./traps { Traps }
+import ./wear { Surface, keeps_damage }
+
+pub type Machine {
+  oil: Oil,
+  pub readonly circuit: Circuit,
+  pub readonly surfaces: List<Surface>,
+  pub readonly traps: Traps,
+  pub readonly debris: Debris,
+  drift: Drift,
+  max_particles: Int,
+  rng: Rng,
+  pub readonly seconds: Int = 0,
+}
+  // **No particle is lost.**
+  claim every method { keeps_particles(old @debris.particles, @debris.particles) }
+  // **No repair.**
+  claim every method { keeps_damage(old @surfaces, @surfaces) }
+  // **No false or missed warning.** The total that a plug goes by is that of the particles on it.
+  claim every at, fitted in @traps.plugs { fitted.catch_um == catch_um(@debris.particles, at) }
+
+pub fn Machine.new(design: Design, seed: u64) -> Machine {
+  circuit = Circuit.new(design.zones, design.passages)
+  design.check()
+
+  Machine {
+    oil: design.oil,
+    circuit,
+    surfaces: design.parts.map(part => Surface.new(part)),
+    traps: Traps.new(design.plugs, design.filters),
+    debris: Debris.new(),
+    drift: Drift.new(design.zones.size),
+    max_particles: design.max_particles,
+    rng: random.new(seed),
+  }
+}
+
+pub fn Machine.change_oil(edit self) {
+  @debris.drain_oil()
+  @drift.forget_floating()
+}
+
+pub fn Machine.set_flows(edit self, flows_l_min: [F64]) {
+  @circuit = @circuit.with_flows(flows_l_min)
+}
+
+pub fn Machine.empty(edit self, holder: Holder) {
+  @debris.discard_catch(holder)
+  @traps.empty(holder)
+}
+
+pub spec fn follows_flow(
+  before: [Particle],
+  after: [Particle],
+  circuit: Circuit,
+  pump: F64,
+) -> Bool {
+  every group: List<Int> {
+    if circuit.is_sealed(group, pump) { stays_within(before, after, group) }
+  }
+}
+
+pub fn Machine.fly_leg(edit self, leg: Leg) {
+  claim follows_flow(old @debris.particles, @debris.particles, @circuit, leg.pump)
+
+  zone_currents = currents(@circuit, @oil, leg.pump, leg.oil_celsius)
+  duties = @surfaces.map(surface => surface.part.duty(leg.torque, leg.speed))
+
+  for _ in 0..leg.seconds {
+    @shed_loose_flakes()
+    @seconds += 1
+    for id in @drift.pass_second(zone_currents) { @move(id, leg, zone_currents) }
+    for at, edit surface in @surfaces { surface.wear(duties[at], @seconds) }
+  }
+}
+
+fn Machine.shed_loose_flakes(edit self) {
+  claim every id, was in old @debris.particles { @debris.particles.get(id) == was }
+
+  for source in 0..@surfaces.size {
+    while @surfaces[source].has_loose_flake() {
+      insist(@debris.particles.size < @max_particles, :too_many_particles)
+      size_um = @surfaces[source].take_flake()
+      id = @debris.shed(source, size_um, @surfaces[source].part.zone)
+      @start_wait(id)
+    }
+  }
+}
+
+fn Machine.move(edit self, id: Size, leg: Leg, zone_currents: [Current]) {
+  claim follows_flow(old @debris.particles, @debris.particles, @circuit, leg.pump)
+
+  if @debris.particles[id].state is :suspended(zone) {
+    if leg.pump > 0.0 and @rng.chance(zone_currents[zone].chance_to_carry(@sinking_speed(id))) {
+      @carry_off(id, zone, leg)
+    } else {
+      @debris.settle(id)
+    }
+  } else {
+    @debris.lift(id)
+  }
+
+  @start_wait(id)
+}
+
+fn Machine.carry_off(edit self, id: Size, zone: Size, leg: Leg) {
+  proved require id < @debris.particles.size and @debris.particles[id].state == :suspended(zone)
+  proved require leg.pump > 0.0
+
+  // **Only with the flow.** Whatever catches it is in a passage by which oil leaves the zone.
+  claim if @debris.particles[id].state is :caught(holder) {
+    is_outlet(@circuit.passages, @traps.passage_of(holder), zone)
+  }
+
+  particle = @debris.particles[id]
+  outlet = @circuit.pick_outlet(zone, edit @rng)
+  passage = @circuit.passages[outlet]
+  is_magnetic = @surfaces[particle.source].part.is_magnetic
+
+  if @traps.pick_holder(outlet, particle.size_um, is_magnetic, edit @rng) is some(holder) {
+    @debris.trap(id, holder, passage, leg.pump)
+    @traps.hold(holder, particle.size_um, @seconds)
+  } else {
+    @debris.carry(id, passage, leg.pump)
+    if leg.torque > 0.0 and leg.speed > 0.0 { @dent_parts(particle, passage.to) }
+  }
+}
+
+// What a part's own flakes do to it is left to its wear curve.
+fn Machine.dent_parts(edit self, particle: Particle, zone: Int) {
+  for at, edit surface in @surfaces {
+    if surface.part.zone != zone or at == particle.source { continue }
+    chance = value_at(surface.part.dent_chance, F64(particle.size_um))
+    if @rng.chance(chance) { surface.dent(particle.size_um, @seconds) }
+  }
+}
+
+fn Machine.start_wait(edit self, id: Size) {
+  particle = @debris.particles[id]
+  match particle.state {
+    :suspended(zone) => @drift.float(id, zone, @sinking_speed(id), edit @rng)
+    :settled(zone) => {
+      lift_chance = value_at(@circuit.zones[zone].lift, F64(particle.size_um))
+      @drift.rest(id, zone, lift_chance, edit @rng)
+    }
+    :caught(_) | :drained => {}
+  }
+}
+
+fn Machine.sinking_speed(self, id: Size) -> F64 {
+  particle = @debris.particles[id]
+  @oil.sinking_speed(particle.size_um, @surfaces[particle.source].part.density_kg_m3)
+}
