@@ -1,11 +1,15 @@
 // Wears a simulated gearbox, and carries the particles through its oil passages, to show which
 // damage reaches a magnetic plug and which hides in the filter.
 
-import ./model/debris { Particle, catch_um, keeps_particles, stays_within }
+import ./model/circuit { has_new_flows }
+import ./model/debris {
+  Particle, catch_um, drains_catch, drains_oil, keeps_particles, stays_within,
+}
 import ./model/design { Design, Leg }
 import ./model/machine { Machine }
 import ./model/problem { Problem, insist }
 import ./model/report { Report, filter_reports, part_reports, plug_reports }
+import ./model/traps { empties }
 import ./model/wear { keeps_damage }
 
 // The claims that hold for every call are on Machine, and each export repeats them. If they were
@@ -47,6 +51,9 @@ export fn Gearbox.change_oil(edit self) {
   claim identical(@machine.surfaces, old @machine.surfaces)
     and identical(@machine.traps, old @machine.traps)
 
+  // It drains every suspended particle, and no other.
+  claim drains_oil(old @particles(), @particles())
+
   @machine.change_oil()
 }
 
@@ -57,6 +64,15 @@ export fn Gearbox.clean_plug(edit self, plug: Int) fails Problem {
 
   // **No repair.**
   claim keeps_damage(old @machine.surfaces, @machine.surfaces)
+
+  // It empties that plug, and leaves the other plugs, the filters and all other particles alone.
+  claim if 0 <= plug < old @machine.traps.plugs.size {
+    succeeds
+      and drains_catch(old @particles(), @particles(), :plug(plug))
+      and empties(old @machine.traps, @machine.traps, :plug(plug))
+  } else {
+    fails and identical(self, old self)
+  }
 
   insist(0 <= plug < @machine.traps.plugs.size, :no_such_plug, plug)
   @machine.empty(:plug(plug))
@@ -70,6 +86,15 @@ export fn Gearbox.replace_filter(edit self, filter: Int) fails Problem {
   // **No repair.**
   claim keeps_damage(old @machine.surfaces, @machine.surfaces)
 
+  // It empties that filter, and leaves the other filters, the plugs and all other particles alone.
+  claim if 0 <= filter < old @machine.traps.filters.size {
+    succeeds
+      and drains_catch(old @particles(), @particles(), :filter(filter))
+      and empties(old @machine.traps, @machine.traps, :filter(filter))
+  } else {
+    fails and identical(self, old self)
+  }
+
   insist(0 <= filter < @machine.traps.filters.size, :no_such_filter, filter)
   @machine.empty(:filter(filter))
 }
@@ -82,6 +107,15 @@ export fn Gearbox.set_flows(edit self, flows_l_min: [F64]) fails Problem {
 
   // **No repair.**
   claim keeps_damage(old @machine.surfaces, @machine.surfaces)
+
+  // Each passage keeps its ends and gets its own flow, and no particle moves.
+  claim if succeeds {
+    has_new_flows(old @machine.circuit.passages, @machine.circuit.passages, flows_l_min)
+  } else {
+    identical(self, old self)
+  }
+
+  claim @particles() == old @particles()
 
   @machine.set_flows(flows_l_min)
 }

@@ -56,6 +56,12 @@ pub fn Circuit.new(zones: [Zone], passages: [Passage]) -> Circuit {
   Circuit { zones, passages, outlets }
 }
 
+pub spec fn has_new_flows(before: [Passage], after: [Passage], flows_l_min: [F64]) -> Bool {
+  after.size == before.size == flows_l_min.size and every at, was in before {
+    identical(after[at], Passage { ..was, flow_l_min: flows_l_min[at] })
+  }
+}
+
 pub fn Circuit.with_flows(self, flows_l_min: [F64]) -> Circuit {
   insist(flows_l_min.size == @passages.size, :flow_count)
   passages =

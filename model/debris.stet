@@ -90,22 +90,28 @@ pub fn Debris.trap(edit self, id: Size, holder: Holder, passage: Passage, pump: 
   @particles[id].state = :caught(holder)
 }
 
-pub fn Debris.drain_oil(edit self) {
-  claim @particles.size == old @particles.size
-  claim every id, was in old @particles {
-    @particles[id].state == if was.state is :suspended(_) { :drained } else { was.state }
+pub spec fn drains_oil(before: [Particle], after: [Particle]) -> Bool {
+  after.size == before.size and every id, was in before {
+    after[id].state == if was.state is :suspended(_) { :drained } else { was.state }
   }
+}
+
+pub fn Debris.drain_oil(edit self) {
+  claim drains_oil(old @particles, @particles)
 
   for edit particle in @particles {
     if particle.state is :suspended(_) { particle.state = :drained }
   }
 }
 
-pub fn Debris.discard_catch(edit self, holder: Holder) {
-  claim @particles.size == old @particles.size
-  claim every id, was in old @particles {
-    @particles[id].state == if was.state == :caught(holder) { :drained } else { was.state }
+pub spec fn drains_catch(before: [Particle], after: [Particle], holder: Holder) -> Bool {
+  after.size == before.size and every id, was in before {
+    after[id].state == if was.state == :caught(holder) { :drained } else { was.state }
   }
+}
+
+pub fn Debris.discard_catch(edit self, holder: Holder) {
+  claim drains_catch(old @particles, @particles, holder)
 
   for edit particle in @particles {
     if particle.state == :caught(holder) { particle.state = :drained }

@@ -133,6 +133,28 @@ pub fn Traps.hold(edit self, holder: Holder, size_um: Size, now: Int) {
   }
 }
 
+// The holder is as good as new, but for a plug's earlier warning times. The others are unchanged.
+pub spec fn empties(before: Traps, after: Traps, holder: Holder) -> Bool {
+  after.plugs.size == before.plugs.size
+    and after.filters.size == before.filters.size
+    and every at, was in before.plugs {
+      now = after.plugs[at]
+      if holder == :plug(at) {
+        not now.is_warning and now.warning_times == was.warning_times
+      } else {
+        identical(now, was)
+      }
+    }
+    and every at, was in before.filters {
+      now = after.filters[at]
+      if holder == :filter(at) {
+        now.load_mm2 == 0.0 and now.bypassed_at is none
+      } else {
+        identical(now, was)
+      }
+    }
+}
+
 pub fn Traps.empty(edit self, holder: Holder) {
   match holder {
     :plug(at) => @plugs[at].clean()
