@@ -113,6 +113,16 @@ test "a full filter is bypassed" {
     and 32 < full < results.plugs[0].warning_times[0]
 }
 
+test "the largest filter takes one of the largest flakes, and is then full" {
+  flakes: List<FlakeSize> = [FlakeSize { size_um: 1_000_000_000, share: 1.0 }]
+  part = Part { ..sample_gear(), wear: flat(1.0e9), flakes }
+  filter = Filter { ..sure_filter(0), capacity_mm2: 1.0e9 }
+  legs = [Leg { ..cruise(1), torque: 1000.0 }, idle(600)]
+  results = flown(Design { ..ring(), parts: [part], filters: [filter] }, legs).report()
+  expect results.filters[0].caught == [Tally { size_um: 1_000_000_000, source: 0, count: 1 }]
+  expect results.filters[0].load_mm2.is_near(7.853982e11, 1.0e5)
+}
+
 // The ring, with a second part that doesn't wear until it has been dented. Each of the first part's
 // flakes passes it once, on the way to the filter.
 fn ring_with_sound_part(zone: Int) -> Design {

@@ -210,6 +210,7 @@ test "no mix of extreme numbers panics or overflows" (
   zone: [Extreme; 4],
   part: [Extreme; 7],
   leg: [Extreme; 3],
+  trap: [Extreme; 4],
 ) {
   gear = Part {
     ..sample_gear(),
@@ -230,6 +231,8 @@ test "no mix of extreme numbers panics or overflows" (
     ],
     passages: [pipe(0, 0, zone[3].amount)],
     parts: [gear, Part { ..sample_gear(), density_kg_m3: gear.density_kg_m3 }],
+    plugs: [Plug { ..sure_plug(0), capture: flat(trap[0].chance), gap_um: trap[1].size_um }],
+    filters: [Filter { passage: 0, capture: flat(trap[2].chance), capacity_mm2: trap[3].positive }],
     max_particles: 100,
   }
 

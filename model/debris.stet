@@ -49,6 +49,15 @@ pub spec fn catch_um(particles: [Particle], plug: Int) -> Int {
   })
 }
 
+// The sum of the squares of the sizes of the particles in a filter.
+pub spec fn catch_um2(particles: [Particle], filter: Int) -> Int {
+  particles.sum(particle => if particle.state is :caught(:filter(at)) and at == filter {
+    particle.size_um * particle.size_um
+  } else {
+    0
+  })
+}
+
 pub fn Debris.new() -> Debris { Debris { particles: [] } }
 
 // Returns the new particle's id.

@@ -3,7 +3,7 @@
 import random { Rng }
 import ./circuit { Circuit, is_outlet }
 import ./curve { value_at }
-import ./debris { Debris, Holder, Particle, catch_um, keeps_particles, stays_within }
+import ./debris { Debris, Holder, Particle, catch_um, catch_um2, keeps_particles, stays_within }
 import ./design { Design, Leg }
 import ./drift { Current, Drift, Oil, currents }
 import ./problem { insist }
@@ -27,6 +27,8 @@ pub type Machine {
   claim every method { keeps_damage(old @surfaces, @surfaces) }
   // **No false or missed warning.** The total that a plug goes by is that of the particles on it.
   claim every at, fitted in @traps.plugs { fitted.catch_um == catch_um(@debris.particles, at) }
+  // **A true catch.** The load that a filter goes by is that of the particles in it.
+  claim every at, fitted in @traps.filters { fitted.catch_um2 == catch_um2(@debris.particles, at) }
 
 pub fn Machine.new(design: Design, seed: u64) -> Machine {
   circuit = Circuit.new(design.zones, design.passages)

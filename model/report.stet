@@ -1,7 +1,7 @@
 // The results that the caller plots. Each time is in seconds since the gearbox was made.
 
 import ./debris { Holder, Particle }
-import ./traps { Traps }
+import ./traps { Traps, load_mm2 }
 import ./wear { Surface }
 
 // How many particles of one size, from one part, are in a catch.
@@ -67,7 +67,7 @@ pub fn plug_reports(traps: Traps, particles: [Particle]) -> List<PlugReport> {
 
 pub fn filter_reports(traps: Traps, particles: [Particle]) -> List<FilterReport> {
   List.filled_by(traps.filters.size, at => FilterReport {
-    load_mm2: traps.filters[at].load_mm2,
+    load_mm2: load_mm2(traps.filters[at].catch_um2),
     bypassed_at: traps.filters[at].bypassed_at,
     caught: tally(particles, :filter(at)),
   })

@@ -1,10 +1,10 @@
 // Magnetic plugs and filters, which catch particles as the oil carries them by.
 
+import math { pi }
 import random { Rng }
 import ./curve { Point, is_chance, is_curve, is_positive, value_at }
 import ./debris { Holder }
 import ./problem { insist }
-import ./wear { flake_area_mm2 }
 
 pub data Plug {
   passage: Int,
@@ -69,23 +69,38 @@ fn FittedPlug.clean(edit self) { (@catch_um, @is_warning) = (0, false) }
 
 pub type FittedFilter {
   pub readonly filter: Filter,
-  pub readonly load_mm2: F64 = 0.0,
+  // The sum of the squares of the sizes of the particles in it. Unlike a sum of their areas, this
+  // is exact, so it doesn't depend on the order in which they came.
+  pub readonly catch_um2: Int = 0,
   pub readonly bypassed_at: Int? = none,
+}
+  claim @filter.capacity_mm2 > 0.0
+  claim (@bypassed_at is not none) == (load_mm2(@catch_um2) >= @filter.capacity_mm2)
+
+// The area of some discs, from the sum of the squares of their diameters.
+pub fn load_mm2(catch_um2: Int) -> F64 { pi / 4.0 * (F64(catch_um2) / 1.0e6) }
+
+fn FittedFilter.new(filter: Filter) -> FittedFilter {
+  require filter.capacity_mm2 > 0.0
+
+  FittedFilter { filter }
 }
 
 fn FittedFilter.hold(edit self, size_um: Size, now: Int) {
-  @load_mm2 += flake_area_mm2(size_um)
-  if @load_mm2 >= @filter.capacity_mm2 { @bypassed_at = now }
+  proved require @bypassed_at is none
+
+  @catch_um2 += size_um * size_um
+  if load_mm2(@catch_um2) >= @filter.capacity_mm2 { @bypassed_at = now }
 }
 
-fn FittedFilter.renew(edit self) { (@load_mm2, @bypassed_at) = (0.0, none) }
+fn FittedFilter.renew(edit self) { (@catch_um2, @bypassed_at) = (0, none) }
 
 pub type Traps { pub readonly plugs: List<FittedPlug>, pub readonly filters: List<FittedFilter> }
 
 pub fn Traps.new(plugs: [Plug], filters: [Filter]) -> Traps {
   Traps {
     plugs: plugs.map(plug => FittedPlug.new(plug)),
-    filters: filters.map(filter => FittedFilter { filter }),
+    filters: filters.map(filter => FittedFilter.new(filter)),
   }
 }
 
@@ -110,7 +125,9 @@ pub fn Traps.pick_holder(
   }
 
   claim if result is some(:filter(at)) {
-    at < @filters.size and @filters[at].filter.passage == passage
+    at < @filters.size
+      and @filters[at].filter.passage == passage
+      and @filters[at].bypassed_at is none
   }
 
   for at, fitted in @plugs {
@@ -127,6 +144,10 @@ pub fn Traps.pick_holder(
 }
 
 pub fn Traps.hold(edit self, holder: Holder, size_um: Size, now: Int) {
+  proved require if holder is :filter(at) {
+    at < @filters.size and @filters[at].bypassed_at is none
+  }
+
   match holder {
     :plug(at) => @plugs[at].hold(size_um, now)
     :filter(at) => @filters[at].hold(size_um, now)
@@ -148,7 +169,7 @@ pub spec fn empties(before: Traps, after: Traps, holder: Holder) -> Bool {
     and every at, was in before.filters {
       now = after.filters[at]
       if holder == :filter(at) {
-        now.load_mm2 == 0.0 and now.bypassed_at is none
+        now.catch_um2 == 0 and now.bypassed_at is none
       } else {
         identical(now, was)
       }
