@@ -3,13 +3,15 @@
 
 import ./model/circuit { has_new_flows }
 import ./model/debris {
-  Particle, catch_um, drains_catch, drains_oil, keeps_particles, stays_within,
+  Particle, catch_um, catch_um2, drains_catch, drains_oil, keeps_particles, stays_within,
 }
 import ./model/design { Design, Leg }
 import ./model/machine { Machine }
 import ./model/problem { Problem, insist }
-import ./model/report { Report, filter_reports, part_reports, plug_reports }
-import ./model/traps { empties }
+import ./model/report {
+  Report, filter_reports, is_tally, is_whereabouts, part_reports, plug_reports,
+}
+import ./model/traps { empties, load_mm2 }
 import ./model/wear { keeps_damage }
 
 // The claims that hold for every call are on Machine, and each export repeats them. If they were
@@ -128,6 +130,35 @@ export fn Gearbox.report(self) -> Report {
     result.plugs[at].is_warning
       == (catch_um(@particles(), at) * fitted.plug.reach_percent >= fitted.plug.gap_um * 100)
   }
+
+  // **A true catch.** Each plug has its own catch, sorted by size and source, and its own times.
+  claim every at, plug in result.plugs {
+    is_tally(plug.caught, @particles(), :plug(at))
+      and plug.warning_times == @machine.traps.plugs[at].warning_times
+  }
+
+  // **A true catch.** So has each filter. Its load is that catch's area, and it's bypassed if full.
+  claim result.filters.size == @machine.traps.filters.size
+  claim every at, fitted in @machine.traps.filters {
+    filter = result.filters[at]
+    is_tally(filter.caught, @particles(), :filter(at))
+      and fitted.catch_um2 == catch_um2(@particles(), at)
+      and identical(filter.load_mm2, load_mm2(fitted.catch_um2))
+      and filter.bypassed_at == fitted.bypassed_at
+      and (filter.bypassed_at is not none) == (filter.load_mm2 >= fitted.filter.capacity_mm2)
+  }
+
+  // Each part has its own results, and has failed just when its damage has reached its limit.
+  claim result.parts.size == @machine.surfaces.size
+  claim every at, surface in @machine.surfaces {
+    part = result.parts[at]
+    is_whereabouts(part.shed, @particles(), at)
+      and (part.damage_mm2, part.dents, part.failed_at)
+        == (surface.damage_mm2, surface.dents, surface.failed_at)
+      and (part.failed_at is not none) == (part.damage_mm2 >= surface.part.failure_mm2)
+  }
+
+  claim result.seconds == @machine.seconds
 
   Report {
     seconds: @machine.seconds,

@@ -73,7 +73,18 @@ pub fn filter_reports(traps: Traps, particles: [Particle]) -> List<FilterReport>
   })
 }
 
+pub spec fn is_whereabouts(counts: Whereabouts, particles: [Particle], source: Int) -> Bool {
+  states = particles.filter(particle => particle.source == source).map(particle => particle.state)
+  counts.suspended == states.count(state => state is :suspended(_))
+    and counts.settled == states.count(state => state is :settled(_))
+    and counts.on_plugs == states.count(state => state is :caught(:plug(_)))
+    and counts.in_filters == states.count(state => state is :caught(:filter(_)))
+    and counts.drained == states.count(state => state is :drained)
+}
+
 fn whereabouts(particles: [Particle], source: Int) -> Whereabouts {
+  claim is_whereabouts(result, particles, source)
+
   // **No particle is lost.** Each of the part's particles is counted once.
   claim result.suspended + result.settled + result.on_plugs + result.in_filters + result.drained
     == particles.count(particle => particle.source == source)
@@ -93,15 +104,18 @@ fn whereabouts(particles: [Particle], source: Int) -> Whereabouts {
   counts
 }
 
-fn tally(particles: [Particle], holder: Holder) -> List<Tally> {
-  // **A true catch.** The rows are sorted, each has the right count, and together they have it all.
-  claim is_in_order(result)
-  claim every row in result {
-    row.count > 0 and row.count == held(particles, holder, row.size_um, row.source)
-  }
+// The rows are sorted, each has the right count, and together they have all of the holder's catch.
+pub spec fn is_tally(rows: [Tally], particles: [Particle], holder: Holder) -> Bool {
+  is_in_order(rows)
+    and every row in rows {
+      row.count > 0 and row.count == held(particles, holder, row.size_um, row.source)
+    }
+    and rows.sum(row => row.count) == particles.count(particle => particle.state == :caught(holder))
+}
 
-  claim result.sum(row => row.count)
-    == particles.count(particle => particle.state == :caught(holder))
+fn tally(particles: [Particle], holder: Holder) -> List<Tally> {
+  // **A true catch.**
+  claim is_tally(result, particles, holder)
 
   var rows = List<Tally>()
   for done, particle in particles {

@@ -85,6 +85,7 @@ pub type Surface {
   sheddings: List<Shedding>,
 }
   claim @damage_mm2 >= 0.0
+  claim (@failed_at is not none) == (@damage_mm2 >= @part.failure_mm2)
   // **No repair.**
   claim every method { @damage_mm2 >= old @damage_mm2 }
 
