@@ -21,6 +21,9 @@ pub type Gearbox { machine: Machine }
 
 // Makes a gearbox with clean oil, from a copy of the design. The seed decides every chance event.
 export fn Gearbox.new(design: Design, seed: u64) -> Gearbox fails Problem {
+  // It has just this design, with no particles, no warnings and only the initial damage.
+  claim if succeeds { result.machine.is_new(design) }
+
   Gearbox { machine: Machine.new(design, seed) }
 }
 

@@ -58,6 +58,12 @@ pub spec fn catch_um2(particles: [Particle], filter: Int) -> Int {
   })
 }
 
+spec fn same_catches(before: [Particle], after: [Particle]) -> Bool {
+  every at: Int {
+    catch_um(after, at) == catch_um(before, at) and catch_um2(after, at) == catch_um2(before, at)
+  }
+}
+
 pub fn Debris.new() -> Debris { Debris { particles: [] } }
 
 // Returns the new particle's id.
@@ -67,11 +73,15 @@ pub fn Debris.shed(edit self, source: Size, size_um: Size, zone: Size) -> Size {
 }
 
 pub fn Debris.settle(edit self, id: Size) {
+  claim same_catches(old @particles, @particles)
+
   :suspended(zone) = @particles[id].state else panic("only a suspended particle settles")
   @particles[id].state = :settled(zone)
 }
 
 pub fn Debris.lift(edit self, id: Size) {
+  claim same_catches(old @particles, @particles)
+
   :settled(zone) = @particles[id].state else panic("only a settled particle is lifted")
   @particles[id].state = :suspended(zone)
 }
@@ -87,6 +97,8 @@ pub spec fn can_enter(particle: Particle, passage: Passage, pump: F64) -> Bool {
 pub fn Debris.carry(edit self, id: Size, passage: Passage, pump: F64) {
   // **Only with the flow.**
   proved require id < @particles.size and can_enter(@particles[id], passage, pump)
+
+  claim same_catches(old @particles, @particles)
 
   @particles[id].state = :suspended(passage.to)
 }

@@ -7,8 +7,8 @@ import ./debris { Debris, Holder, Particle, catch_um, catch_um2, keeps_particles
 import ./design { Design, Leg }
 import ./drift { Current, Drift, Oil, currents }
 import ./problem { insist }
-import ./traps { Traps }
-import ./wear { Surface, keeps_damage }
+import ./traps { Traps, keeps_fittings }
+import ./wear { Surface, keeps_damage, keeps_parts }
 
 pub type Machine {
   oil: Oil,
@@ -17,7 +17,7 @@ pub type Machine {
   pub readonly traps: Traps,
   pub readonly debris: Debris,
   drift: Drift,
-  max_particles: Int,
+  pub readonly max_particles: Int,
   rng: Rng,
   pub readonly seconds: Int = 0,
 }
@@ -25,10 +25,41 @@ pub type Machine {
   claim every method { keeps_particles(old @debris.particles, @debris.particles) }
   // **No repair.**
   claim every method { keeps_damage(old @surfaces, @surfaces) }
+  // The design stays as it was given, but for its flows.
+  claim every method { keeps_design(old self, self) }
+  claim every method except [set_flows] { identical(@circuit, old @circuit) }
+  // **One source.** It's a part of the design, and a magnetic one if the particle is on a plug.
+  claim every particle in @debris.particles {
+    particle.source < @surfaces.size
+      and (particle.state is not :caught(:plug(_)) or @surfaces[particle.source].part.is_magnetic)
+  }
   // **No false or missed warning.** The total that a plug goes by is that of the particles on it.
   claim every at, fitted in @traps.plugs { fitted.catch_um == catch_um(@debris.particles, at) }
   // **A true catch.** The load that a filter goes by is that of the particles in it.
   claim every at, fitted in @traps.filters { fitted.catch_um2 == catch_um2(@debris.particles, at) }
+
+spec fn keeps_design(before: Machine, after: Machine) -> Bool {
+  identical(after.oil, before.oil)
+    and identical(after.circuit.zones, before.circuit.zones)
+    and after.max_particles == before.max_particles
+    and keeps_parts(before.surfaces, after.surfaces)
+    and keeps_fittings(before.traps, after.traps)
+}
+
+// Whether it has just this design, with no particles, no warnings and only the initial damage.
+pub spec fn Machine.is_new(self, design: Design) -> Bool {
+  identical(@oil, design.oil)
+    and identical(@circuit.zones, design.zones)
+    and identical(@circuit.passages, design.passages)
+    and identical(@surfaces.map(surface => surface.part), design.parts)
+    and identical(@traps.plugs.map(fitted => fitted.plug), design.plugs)
+    and identical(@traps.filters.map(fitted => fitted.filter), design.filters)
+    and @max_particles == design.max_particles
+    and @seconds == 0
+    and @debris.particles.is_empty()
+    and @traps.plugs.all(fitted => fitted.warning_times.is_empty())
+    and @surfaces.all(surface => surface.damage_mm2 == surface.part.initial_mm2)
+}
 
 pub fn Machine.new(design: Design, seed: u64) -> Machine {
   circuit = Circuit.new(design.zones, design.passages)

@@ -104,6 +104,14 @@ pub fn Traps.new(plugs: [Plug], filters: [Filter]) -> Traps {
   }
 }
 
+// The same plugs and filters are fitted, whatever they hold.
+pub spec fn keeps_fittings(before: Traps, after: Traps) -> Bool {
+  after.plugs.size == before.plugs.size
+    and after.filters.size == before.filters.size
+    and every at, was in before.plugs { identical(after.plugs[at].plug, was.plug) }
+    and every at, was in before.filters { identical(after.filters[at].filter, was.filter) }
+}
+
 pub spec fn Traps.passage_of(self, holder: Holder) -> Int {
   match holder {
     :plug(at) => @plugs[at].plug.passage

@@ -94,6 +94,10 @@ pub spec fn keeps_damage(before: [Surface], after: [Surface]) -> Bool {
   after.size == before.size and every at, was in before { after[at].damage_mm2 >= was.damage_mm2 }
 }
 
+pub spec fn keeps_parts(before: [Surface], after: [Surface]) -> Bool {
+  after.size == before.size and every at, was in before { identical(after[at].part, was.part) }
+}
+
 pub fn Surface.new(part: Part) -> Surface {
   require part.initial_mm2 >= 0.0
 
