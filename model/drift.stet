@@ -67,17 +67,41 @@ type Bed { turnovers: F64 = 0.0, resting: Heap<Resting> = Heap() }
 
 pub type Drift { floating: List<Floating>, beds: List<Bed> }
 
+// How many waits a particle has. With two, it could move twice in a second.
+pub spec fn Drift.waits(self, id: Int) -> Int {
+  floats(@floating, id) + @beds.sum(bed => bed.waits(id))
+}
+
+spec fn floats(floating: [Floating], id: Int) -> Int {
+  floating.count(particle => particle.id == id)
+}
+
+spec fn Bed.waits(self, id: Int) -> Int { @resting.items().count(particle => particle.id == id) }
+
+// No other particle gains a wait, and this one gains one at most.
+pub spec fn adds_wait(before: Drift, after: Drift, id: Int) -> Bool {
+  every other: Size {
+    after.waits(other) <= before.waits(other) + if other == id { 1 } else { 0 }
+  }
+}
+
 pub fn Drift.new(zone_count: Size) -> Drift {
+  claim every id: Size { result.waits(id) == 0 }
+
   Drift { floating: [], beds: List.filled_by(zone_count, _ => Bed {}) }
 }
 
 // Starts a suspended particle's wait.
 pub fn Drift.float(edit self, id: Size, zone: Size, sinking_speed: F64, edit rng: Rng) {
+  claim adds_wait(old self, self, id)
+
   @floating.push(Floating { id, zone, sinking_speed, exposure_left: draw_exposure(edit rng) })
 }
 
 // Starts a settled particle's wait. `lift_chance` is for one turnover of the zone's oil.
 pub fn Drift.rest(edit self, id: Size, zone: Size, lift_chance: F64, edit rng: Rng) {
+  claim adds_wait(old self, self, id)
+
   if lift_chance == 0.0 { return }
 
   edit bed = @beds[zone]
@@ -92,25 +116,61 @@ fn lifts_sooner(a: Resting, b: Resting) -> Bool {
 }
 
 // Ends the waits of all the suspended particles, without moving them.
-pub fn Drift.forget_floating(edit self) { @floating.clear() }
+pub fn Drift.forget_floating(edit self) {
+  claim every id: Size { @waits(id) <= (old self).waits(id) }
+
+  @floating.clear()
+}
 
 // Lets one second pass, and returns the particles whose waits are over.
 pub fn Drift.pass_second(edit self, currents: [Current]) -> List<Size> {
+  // A particle is only returned in exchange for a wait.
+  claim every id: Size { @waits(id) + result.count_of(id) <= (old self).waits(id) }
+
+  var due = end_floating_waits(edit @floating, currents)
+  for zone in 0..@beds.size {
+    invariant every id: Size { @waits(id) + due.count_of(id) <= (old self).waits(id) }
+
+    @beds[zone].end_waits(currents[zone], edit due)
+  }
+
+  due
+}
+
+fn end_floating_waits(edit floating: List<Floating>, currents: [Current]) -> List<Size> {
+  claim every id: Size {
+    floats(floating, id) + result.count_of(id) <= floats(old floating, id)
+  }
+
   var due = List<Size>()
-  for edit particle in @floating {
+  for at, edit particle in floating {
+    invariant floating.size == old floating.size
+    invariant every i in 0..floating.size { floating[i].id == (old floating)[i].id }
+    invariant every id: Size {
+      due.count_of(id) == floating[..at].count(done => done.id == id and done.exposure_left < 0.0)
+    }
+
     particle.exposure_left -= currents[particle.zone].move_rate(particle.sinking_speed)
     if particle.exposure_left < 0.0 { due.push(particle.id) }
   }
 
-  if not due.is_empty() { @floating.retain(particle => particle.exposure_left >= 0.0) }
+  prove every id: Size { floats(floating, id) == floats(old floating, id) }
+  if not due.is_empty() { floating.retain(particle => particle.exposure_left >= 0.0) }
+  due
+}
 
-  for zone, edit bed in @beds {
-    bed.turnovers += currents[zone].turnovers_per_second
-    while bed.resting.peek() is some(next) and next.lifts_after_turnovers < bed.turnovers {
-      due.push(next.id)
-      bed.resting.pop(lifts_sooner)
-    }
+fn Bed.end_waits(edit self, current: Current, edit due: List<Size>) {
+  claim every id: Size {
+    @waits(id) + due.count_of(id) == (old self).waits(id) + (old due).count_of(id)
   }
 
-  due
+  @turnovers += current.turnovers_per_second
+  while @resting.peek() is some(next) and next.lifts_after_turnovers < @turnovers {
+    invariant every id: Size {
+      @waits(id) + due.count_of(id) == (old self).waits(id) + (old due).count_of(id)
+    }
+
+    due.push(next.id)
+    @resting.pop(lifts_sooner)
+  }
 }
