@@ -29,6 +29,10 @@ pub spec fn keeps_particles(before: [Particle], after: [Particle]) -> Bool {
   }
 }
 
+pub spec fn changes_only(before: [Particle], after: [Particle], id: Int) -> Bool {
+  after.size == before.size and every other, was in before { other == id or after[other] == was }
+}
+
 // A particle is in a zone outside the group only if it already was.
 pub spec fn stays_within(before: [Particle], after: [Particle], group: [Int]) -> Bool {
   before.size <= after.size and every id, was in before {

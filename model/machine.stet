@@ -3,11 +3,14 @@
 import random { Rng }
 import ./circuit { Circuit, is_outlet }
 import ./curve { value_at }
-import ./debris { Debris, Holder, Particle, catch_um, catch_um2, keeps_particles, stays_within }
+import ./debris {
+  Debris, Holder, Particle, catch_um, catch_um2, changes_only, keeps_particles, stays_within,
+}
 import ./design { Design, Leg }
-import ./drift { Current, Drift, Oil, currents }
+import ./drift { Current, Drift, Oil, adds_wait, currents }
 import ./problem { insist }
 import ./traps { Traps, keeps_fittings }
+import ./travel { is_one_move }
 import ./wear { Surface, keeps_damage, keeps_parts }
 
 pub type Machine {
@@ -37,6 +40,10 @@ pub type Machine {
   claim every at, fitted in @traps.plugs { fitted.catch_um == catch_um(@debris.particles, at) }
   // **A true catch.** The load that a filter goes by is that of the particles in it.
   claim every at, fitted in @traps.filters { fitted.catch_um2 == catch_um2(@debris.particles, at) }
+  // A particle waits for one move at a time, and there's no wait for one that's yet to be shed.
+  claim every id: Size {
+    @drift.waits(id) <= if id < @debris.particles.size { 1 } else { 0 }
+  }
 
 spec fn keeps_design(before: Machine, after: Machine) -> Bool {
   identical(after.oil, before.oil)
@@ -111,8 +118,38 @@ pub fn Machine.fly_leg(edit self, leg: Leg) {
   for _ in 0..leg.seconds {
     @shed_loose_flakes()
     @seconds += 1
-    for id in @drift.pass_second(zone_currents) { @move(id, leg, zone_currents) }
+    @move_due_particles(leg, zone_currents)
     for at, edit surface in @surfaces { surface.wear(duties[at], @seconds) }
+  }
+}
+
+fn Machine.move_due_particles(edit self, leg: Leg, zone_currents: [Current]) {
+  claim follows_flow(old @debris.particles, @debris.particles, @circuit, leg.pump)
+
+  // **Only with the flow.** In one second, each particle goes along one flowing passage at most.
+  claim @debris.particles.size == old @debris.particles.size
+  claim every id, was in old @debris.particles {
+    is_one_move(old self, was.state, @debris.particles[id].state, leg.pump)
+  }
+
+  due = @drift.pass_second(zone_currents)
+  prove every id: Size { due.count_of(id) <= 1 }
+  for at, id in due {
+    invariant @debris.particles.size == old @debris.particles.size
+    invariant every later: Size {
+      @drift.waits(later) + due[at..].count_of(later)
+        <= if later < @debris.particles.size { 1 } else { 0 }
+    }
+
+    invariant every each, was in old @debris.particles {
+      if due[at..].count_of(each) > 0 { @debris.particles[each] == was }
+    }
+
+    invariant every each, was in old @debris.particles {
+      is_one_move(old self, was.state, @debris.particles[each].state, leg.pump)
+    }
+
+    @move(id, leg, zone_currents)
   }
 }
 
@@ -130,7 +167,17 @@ fn Machine.shed_loose_flakes(edit self) {
 }
 
 fn Machine.move(edit self, id: Size, leg: Leg, zone_currents: [Current]) {
+  proved require id < @debris.particles.size and @drift.waits(id) == 0
+
   claim follows_flow(old @debris.particles, @debris.particles, @circuit, leg.pump)
+  claim changes_only(old @debris.particles, @debris.particles, id)
+  claim is_one_move(
+    old self,
+    old @debris.particles[id].state,
+    @debris.particles[id].state,
+    leg.pump,
+  )
+  claim adds_wait(old @drift, @drift, id)
 
   if @debris.particles[id].state is :suspended(zone) {
     if leg.pump > 0.0 and @rng.chance(zone_currents[zone].chance_to_carry(@sinking_speed(id))) {
@@ -153,6 +200,9 @@ fn Machine.carry_off(edit self, id: Size, zone: Size, leg: Leg) {
   claim if @debris.particles[id].state is :caught(holder) {
     is_outlet(@circuit.passages, @traps.passage_of(holder), zone)
   }
+
+  claim changes_only(old @debris.particles, @debris.particles, id)
+  claim is_one_move(old self, :suspended(zone), @debris.particles[id].state, leg.pump)
 
   particle = @debris.particles[id]
   outlet = @circuit.pick_outlet(zone, edit @rng)
@@ -178,6 +228,10 @@ fn Machine.dent_parts(edit self, particle: Particle, zone: Int) {
 }
 
 fn Machine.start_wait(edit self, id: Size) {
+  proved require id < @debris.particles.size and @drift.waits(id) == 0
+
+  claim adds_wait(old @drift, @drift, id)
+
   particle = @debris.particles[id]
   match particle.state {
     :suspended(zone) => @drift.float(id, zone, @sinking_speed(id), edit @rng)

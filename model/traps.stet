@@ -112,6 +112,13 @@ pub spec fn keeps_fittings(before: Traps, after: Traps) -> Bool {
     and every at, was in before.filters { identical(after.filters[at].filter, was.filter) }
 }
 
+pub spec fn Traps.has(self, holder: Holder) -> Bool {
+  match holder {
+    :plug(at) => at < @plugs.size
+    :filter(at) => at < @filters.size
+  }
+}
+
 pub spec fn Traps.passage_of(self, holder: Holder) -> Int {
   match holder {
     :plug(at) => @plugs[at].plug.passage
