@@ -12,6 +12,7 @@ import ./model/report {
   Report, filter_reports, is_tally, is_whereabouts, part_reports, plug_reports,
 }
 import ./model/traps { empties, load_mm2 }
+import ./model/travel { journey_goes_on, most_passages, pumped_seconds, went_with_flow }
 import ./model/wear { keeps_damage }
 
 // The claims that hold for every call are on Machine, and each export repeats them. If they were
@@ -43,8 +44,24 @@ export fn Gearbox.fly(edit self, legs: [Leg]) fails Problem {
     }
   }
 
+  // **Only with the flow.** Every particle, even one that this call sheds, got where it is along
+  // flowing passages, one at most for each second of pumping. None is drained, or let go once
+  // caught.
+  claim went_with_flow(old @machine, @particles(), pumped_seconds(legs))
+
   for index, leg in legs { leg.check(index) }
-  for leg in legs { @machine.fly_leg(leg) }
+  for done, leg in legs {
+    invariant went_with_flow(old @machine, @particles(), pumped_seconds(legs[..done]))
+
+    proof journey_goes_on(
+      old @machine,
+      @machine,
+      pumped_seconds(legs[..done]),
+      most_passages(leg.seconds, leg.pump),
+      pumped_seconds(legs),
+    )
+    @machine.fly_leg(leg)
+  }
 }
 
 // Drains the suspended particles with the old oil. Settled and caught ones stay where they are.

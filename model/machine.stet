@@ -10,7 +10,7 @@ import ./design { Design, Leg }
 import ./drift { Current, Drift, Oil, adds_wait, currents }
 import ./problem { insist }
 import ./traps { Traps, keeps_fittings }
-import ./travel { is_one_move }
+import ./travel { is_one_move, journey_goes_on, most_passages, one_second, went_with_flow }
 import ./wear { Surface, keeps_damage, keeps_parts }
 
 pub type Machine {
@@ -45,7 +45,7 @@ pub type Machine {
     @drift.waits(id) <= if id < @debris.particles.size { 1 } else { 0 }
   }
 
-spec fn keeps_design(before: Machine, after: Machine) -> Bool {
+pub spec fn keeps_design(before: Machine, after: Machine) -> Bool {
   identical(after.oil, before.oil)
     and identical(after.circuit.zones, before.circuit.zones)
     and after.max_particles == before.max_particles
@@ -111,16 +111,35 @@ pub spec fn follows_flow(
 
 pub fn Machine.fly_leg(edit self, leg: Leg) {
   claim follows_flow(old @debris.particles, @debris.particles, @circuit, leg.pump)
+  claim went_with_flow(old self, @debris.particles, most_passages(leg.seconds, leg.pump))
 
   zone_currents = currents(@circuit, @oil, leg.pump, leg.oil_celsius)
   duties = @surfaces.map(surface => surface.part.duty(leg.torque, leg.speed))
 
-  for _ in 0..leg.seconds {
-    @shed_loose_flakes()
-    @seconds += 1
-    @move_due_particles(leg, zone_currents)
-    for at, edit surface in @surfaces { surface.wear(duties[at], @seconds) }
+  for done in 0..leg.seconds {
+    invariant went_with_flow(old self, @debris.particles, most_passages(done, leg.pump))
+
+    proof journey_goes_on(
+      old self,
+      self,
+      most_passages(done, leg.pump),
+      most_passages(1, leg.pump),
+      most_passages(leg.seconds, leg.pump),
+    )
+    @fly_second(leg, zone_currents, duties)
   }
+}
+
+fn Machine.fly_second(edit self, leg: Leg, zone_currents: [Current], duties: [F64]) {
+  claim follows_flow(old @debris.particles, @debris.particles, @circuit, leg.pump)
+  claim went_with_flow(old self, @debris.particles, most_passages(1, leg.pump))
+
+  @shed_loose_flakes()
+  @seconds += 1
+  spec unmoved = self
+  @move_due_particles(leg, zone_currents)
+  proof one_second(old self, unmoved, @debris.particles, leg.pump)
+  for at, edit surface in @surfaces { surface.wear(duties[at], @seconds) }
 }
 
 fn Machine.move_due_particles(edit self, leg: Leg, zone_currents: [Current]) {
@@ -155,6 +174,10 @@ fn Machine.move_due_particles(edit self, leg: Leg, zone_currents: [Current]) {
 
 fn Machine.shed_loose_flakes(edit self) {
   claim every id, was in old @debris.particles { @debris.particles.get(id) == was }
+  claim every id in old @debris.particles.size..@debris.particles.size {
+    particle = @debris.particles[id]
+    particle.state is :suspended(zone) and zone == @surfaces[particle.source].part.zone
+  }
 
   for source in 0..@surfaces.size {
     while @surfaces[source].has_loose_flake() {
