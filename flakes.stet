@@ -11,6 +11,7 @@ import ./model/problem { Problem, insist }
 import ./model/report {
   Report, filter_reports, is_tally, is_whereabouts, part_reports, plug_reports,
 }
+import ./model/times { records_times }
 import ./model/traps { empties, load_mm2 }
 import ./model/travel { journey_goes_on, most_passages, pumped_seconds, went_with_flow }
 import ./model/wear { keeps_damage }
@@ -48,6 +49,19 @@ export fn Gearbox.fly(edit self, legs: [Leg]) fails Problem {
   // flowing passages, one at most for each second of pumping. None is drained, or let go once
   // caught.
   claim went_with_flow(old @machine, @particles(), pumped_seconds(legs))
+
+  // Each warning, bypass or failure that begins gets one time, within this call. The earlier times
+  // stay as they were.
+  claim records_times(old @machine, @machine, old @machine.seconds + 1, @machine.seconds)
+
+  // Valid legs are flown in full, unless max_particles is reached. An invalid one changes nothing.
+  claim if not legs.all(leg => leg.is_valid()) {
+    fails and identical(self, old self)
+  } else if succeeds {
+    @machine.seconds == old @machine.seconds + legs.sum(leg => leg.seconds)
+  } else {
+    @particles().size >= @machine.max_particles
+  }
 
   for index, leg in legs { leg.check(index) }
   for done, leg in legs {

@@ -37,7 +37,17 @@ pub fn Design.check(self) {
 // the pump's delivery are fractions of their rated values.
 pub data Leg { seconds: Int, torque: F64, speed: F64, pump: F64, oil_celsius: F64 }
 
+pub spec fn Leg.is_valid(self) -> Bool {
+  @seconds >= 0
+    and 0.0 <= @torque <= 1.0e9
+    and 0.0 <= @speed <= 1.0e9
+    and 0.0 <= @pump <= 1.0e9
+    and -1.0e9 <= @oil_celsius <= 1.0e9
+}
+
 pub fn Leg.check(self, index: Int) {
+  claim succeeds == @is_valid()
+
   insist(@seconds >= 0, :leg_seconds, index)
   insist(is_amount(@torque) and is_amount(@speed) and is_amount(@pump), :leg_fractions, index)
   insist(is_signed(@oil_celsius), :leg_temperature, index)

@@ -9,6 +9,7 @@ import ./debris {
 import ./design { Design, Leg }
 import ./drift { Current, Drift, Oil, adds_wait, currents }
 import ./problem { insist }
+import ./times { records_times }
 import ./traps { Traps, keeps_fittings }
 import ./travel { is_one_move, journey_goes_on, most_passages, one_second, went_with_flow }
 import ./wear { Surface, keeps_damage, keeps_parts }
@@ -112,6 +113,10 @@ pub spec fn follows_flow(
 pub fn Machine.fly_leg(edit self, leg: Leg) {
   claim follows_flow(old @debris.particles, @debris.particles, @circuit, leg.pump)
   claim went_with_flow(old self, @debris.particles, most_passages(leg.seconds, leg.pump))
+  claim records_times(old self, self, old @seconds + 1, @seconds)
+  claim old @seconds <= @seconds
+  claim if succeeds { @seconds == old @seconds + max(leg.seconds, 0) }
+  claim if fails { @debris.particles.size >= @max_particles }
 
   zone_currents = currents(@circuit, @oil, leg.pump, leg.oil_celsius)
   duties = @surfaces.map(surface => surface.part.duty(leg.torque, leg.speed))
@@ -133,6 +138,9 @@ pub fn Machine.fly_leg(edit self, leg: Leg) {
 fn Machine.fly_second(edit self, leg: Leg, zone_currents: [Current], duties: [F64]) {
   claim follows_flow(old @debris.particles, @debris.particles, @circuit, leg.pump)
   claim went_with_flow(old self, @debris.particles, most_passages(1, leg.pump))
+  claim records_times(old self, self, old @seconds + 1, @seconds)
+  claim @seconds == old @seconds + if succeeds { 1 } else { 0 }
+  claim if fails { @debris.particles.size >= @max_particles }
 
   @shed_loose_flakes()
   @seconds += 1
@@ -144,6 +152,7 @@ fn Machine.fly_second(edit self, leg: Leg, zone_currents: [Current], duties: [F6
 
 fn Machine.move_due_particles(edit self, leg: Leg, zone_currents: [Current]) {
   claim follows_flow(old @debris.particles, @debris.particles, @circuit, leg.pump)
+  claim records_times(old self, self, @seconds, @seconds)
 
   // **Only with the flow.** In one second, each particle goes along one flowing passage at most.
   claim @debris.particles.size == old @debris.particles.size
@@ -179,6 +188,9 @@ fn Machine.shed_loose_flakes(edit self) {
     particle.state is :suspended(zone) and zone == @surfaces[particle.source].part.zone
   }
 
+  claim records_times(old self, self, @seconds, @seconds)
+  claim if fails { @debris.particles.size >= @max_particles }
+
   for source in 0..@surfaces.size {
     while @surfaces[source].has_loose_flake() {
       insist(@debris.particles.size < @max_particles, :too_many_particles)
@@ -201,6 +213,7 @@ fn Machine.move(edit self, id: Size, leg: Leg, zone_currents: [Current]) {
     leg.pump,
   )
   claim adds_wait(old @drift, @drift, id)
+  claim records_times(old self, self, @seconds, @seconds)
 
   if @debris.particles[id].state is :suspended(zone) {
     if leg.pump > 0.0 and @rng.chance(zone_currents[zone].chance_to_carry(@sinking_speed(id))) {
@@ -226,6 +239,7 @@ fn Machine.carry_off(edit self, id: Size, zone: Size, leg: Leg) {
 
   claim changes_only(old @debris.particles, @debris.particles, id)
   claim is_one_move(old self, :suspended(zone), @debris.particles[id].state, leg.pump)
+  claim records_times(old self, self, @seconds, @seconds)
 
   particle = @debris.particles[id]
   outlet = @circuit.pick_outlet(zone, edit @rng)
@@ -243,6 +257,8 @@ fn Machine.carry_off(edit self, id: Size, zone: Size, leg: Leg) {
 
 // What a part's own flakes do to it is left to its wear curve.
 fn Machine.dent_parts(edit self, particle: Particle, zone: Int) {
+  claim records_times(old self, self, @seconds, @seconds)
+
   for at, edit surface in @surfaces {
     if surface.part.zone != zone or at == particle.source { continue }
     chance = value_at(surface.part.dent_chance, F64(particle.size_um))
