@@ -65,6 +65,7 @@ export fn Gearbox.fly(edit self, legs: [Leg]) fails Problem {
 
   for index, leg in legs { leg.check(index) }
   for done, leg in legs {
+    // The legs so far make one journey, which this leg extends.
     invariant went_with_flow(old @machine, @particles(), pumped_seconds(legs[..done]))
 
     proof journey_goes_on(

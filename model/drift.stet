@@ -128,11 +128,7 @@ pub fn Drift.pass_second(edit self, currents: [Current]) -> List<Size> {
   claim every id: Size { @waits(id) + result.count_of(id) <= (old self).waits(id) }
 
   var due = end_floating_waits(edit @floating, currents)
-  for zone in 0..@beds.size {
-    invariant every id: Size { @waits(id) + due.count_of(id) <= (old self).waits(id) }
-
-    @beds[zone].end_waits(currents[zone], edit due)
-  }
+  for zone in 0..@beds.size { @beds[zone].end_waits(currents[zone], edit due) }
 
   due
 }
@@ -144,8 +140,6 @@ fn end_floating_waits(edit floating: List<Floating>, currents: [Current]) -> Lis
 
   var due = List<Size>()
   for at, edit particle in floating {
-    invariant floating.size == old floating.size
-    invariant every i in 0..floating.size { floating[i].id == (old floating)[i].id }
     invariant every id: Size {
       due.count_of(id) == floating[..at].count(done => done.id == id and done.exposure_left < 0.0)
     }
@@ -154,7 +148,6 @@ fn end_floating_waits(edit floating: List<Floating>, currents: [Current]) -> Lis
     if particle.exposure_left < 0.0 { due.push(particle.id) }
   }
 
-  prove every id: Size { floats(floating, id) == floats(old floating, id) }
   if not due.is_empty() { floating.retain(particle => particle.exposure_left >= 0.0) }
   due
 }

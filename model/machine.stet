@@ -122,6 +122,7 @@ pub fn Machine.fly_leg(edit self, leg: Leg) {
   duties = @surfaces.map(surface => surface.part.duty(leg.torque, leg.speed))
 
   for done in 0..leg.seconds {
+    // The seconds so far make one journey, which this second extends.
     invariant went_with_flow(old self, @debris.particles, most_passages(done, leg.pump))
 
     proof journey_goes_on(
@@ -161,9 +162,8 @@ fn Machine.move_due_particles(edit self, leg: Leg, zone_currents: [Current]) {
   }
 
   due = @drift.pass_second(zone_currents)
-  prove every id: Size { due.count_of(id) <= 1 }
   for at, id in due {
-    invariant @debris.particles.size == old @debris.particles.size
+    // No particle is due twice, so one whose turn is still to come hasn't moved.
     invariant every later: Size {
       @drift.waits(later) + due[at..].count_of(later)
         <= if later < @debris.particles.size { 1 } else { 0 }
@@ -171,10 +171,6 @@ fn Machine.move_due_particles(edit self, leg: Leg, zone_currents: [Current]) {
 
     invariant every each, was in old @debris.particles {
       if due[at..].count_of(each) > 0 { @debris.particles[each] == was }
-    }
-
-    invariant every each, was in old @debris.particles {
-      is_one_move(old self, was.state, @debris.particles[each].state, leg.pump)
     }
 
     @move(id, leg, zone_currents)

@@ -85,8 +85,6 @@ proof fn journeys_join(start: Machine, middle: Machine, end: [Particle], first: 
   prove every id, particle in end { has_traveled(start, id, particle, first + second) } by {
     origin = start.surfaces[particle.source].part.zone
     if middle.debris.particles.get(id) is some(halfway) {
-      prove has_traveled(start, id, halfway, first)
-      prove can_become(start, halfway.state, particle.state, second)
       if start.debris.particles.get(id) is some(was) {
         if was.state is :suspended(zone) | :settled(zone) {
           arrivals_join(start, zone, halfway.state, particle.state, first, second)
@@ -96,7 +94,6 @@ proof fn journeys_join(start: Machine, middle: Machine, end: [Particle], first: 
       }
     } else {
       prove can_arrive(start, origin, particle.state, second)
-      arrivals_join(start, origin, particle.state, particle.state, second, first)
     }
   }
 }
@@ -112,18 +109,6 @@ pub proof fn journey_goes_on(start: Machine, middle: Machine, first: Int, second
     }
   } by {
     journeys_join(start, middle, end, first, second)
-    longer_journey(start, end, first + second, total)
-  }
-}
-
-proof fn longer_journey(start: Machine, end: [Particle], limit: Int, longer: Int) {
-  require 0 <= limit <= longer, went_with_flow(start, end, limit)
-  claim went_with_flow(start, end, longer)
-
-  prove every from: Int, state: State {
-    if can_arrive(start, from, state, limit) { can_arrive(start, from, state, longer) }
-  } by {
-    arrivals_join(start, from, state, state, limit, longer - limit)
   }
 }
 
@@ -137,6 +122,4 @@ pub proof fn one_second(start: Machine, middle: Machine, end: [Particle], pump: 
   }
 
   claim went_with_flow(start, end, most_passages(1, pump))
-
-  journeys_join(start, middle, end, 0, most_passages(1, pump))
 }
