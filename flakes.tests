@@ -154,6 +154,17 @@ test "a part isn't dented by its own flakes" {
   expect flown(ring(), [cruise(600)]).report().parts[0].dents == 0
 }
 
+test "whichever part sheds, its flakes dent its neighbor and not itself" {
+  source = each(0, 1)
+  parts = List.filled_by(2, at => Part {
+    ..sample_gear(),
+    wear: flat(if at == source { 100.0 } else { 0.0 }),
+  })
+
+  results = flown(Design { ..ring(), parts }, [cruise(600)]).report()
+  expect results.parts[source].dents == 0 and results.parts[1 - source].dents > 0
+}
+
 test "a warning outlasts an oil change, ends when the plug is cleaned, and comes back" {
   var gearbox = flown(Design { ..ring(), plugs: [sure_plug(0)] }, [cruise(100), idle(600)])
   gearbox.change_oil()

@@ -5,9 +5,10 @@ import ./flakes { Gearbox }
 import ./model/circuit { Zone }
 import ./model/curve { Point }
 import ./model/design { Design, Leg }
+import ./model/drift { Oil }
 import ./model/report { Whereabouts }
 import ./model/samples {
-  cruise, flat, idle, pipe, ring, sample_gear, sure_filter, sure_plug, swept_zone,
+  cruise, flat, idle, pipe, ring, sample_gear, sample_oil, sure_filter, sure_plug, swept_zone,
 }
 import ./model/traps { Filter, Plug }
 import ./model/wear { FlakeSize, Part, flake_area_mm2 }
@@ -48,6 +49,25 @@ fn crowd_of(gearbox: Gearbox) -> Whereabouts { gearbox.report().parts[1].shed }
 // A chance of a quarter at 100 µm, and of three quarters at 300 µm.
 const rising: List<Point> = [Point { x: 0.0, y: 0.0 }, Point { x: 400.0, y: 1.0 }]
 
+test "each part wears by its own kind, rpm, curve and exponent, at the leg's torque and speed" {
+  bearing = Part {
+    ..bystander(),
+    kind: :bearing(10),
+    rpm: 600.0,
+    wear: flat(30.0),
+    load_exponent: 2.0,
+  }
+
+  design = Design { ..ring(), parts: [Part { ..sample_gear(), dent_chance: flat(0.0) }, bearing] }
+  var gearbox = Gearbox.new(design, 1)
+  gearbox.fly([Leg { ..cruise(100), torque: 2.0, speed: 0.25 }, cruise(100)])
+
+  // The gear has 2,500 cycles at 2³ times its rate and then 10,000, and the bearing has 1,250 at 2²
+  // times its rate and then 5,000.
+  parts = gearbox.report().parts
+  expect parts[0].damage_mm2.is_near(3.0, 1.0e-9) and parts[1].damage_mm2.is_near(0.3, 1.0e-9)
+}
+
 test "flakes settle by their size, their source's density and the leg's oil temperature" {
   // At 10 cSt, 200 µm of steel sinks 2.62 mm a second, and the sump is 25 mm deep. So in ten
   // seconds 1 - e^-1.048 of them settle. The next three rows divide that exponent by 4, 2 and 5.5.
@@ -62,6 +82,28 @@ test "flakes settle by their size, their source's density and the leg's oil temp
   design = Design { ..ring(), parts: [bystander(), Part { ..shedder(size_um, 1), density_kg_m3 }] }
   gearbox = after_burst(design, [Leg { ..idle(10), pump: 0.0, oil_celsius }])
   expect gearbox.particles().size == crowd and is_share(crowd_of(gearbox).settled, settled)
+}
+
+test "flakes sink faster in lighter oil" {
+  // At half the density the oil has half the drag, and the steel weighs 7300/6800 as much in it.
+  oil = Oil { ..sample_oil(), density_kg_m3: 500.0 }
+  design = Design { ..ring(), oil, parts: [bystander(), shedder(200, 1)] }
+  expect is_share(crowd_of(after_burst(design, [Leg { ..idle(10), pump: 0.0 }])).settled, 0.894)
+}
+
+test "a larger zone holds its flakes longer" {
+  // With four liters, the flow takes 0.025 of them a second, and the floor 0.0262. That's 64% in
+  // all.
+  sump = Zone { volume_l: 4.0, floor_cm2: 400.0, lift: flat(0.0) }
+  design = Design {
+    ..ring(),
+    zones: [swept_zone(), sump, swept_zone()],
+    parts: [bystander(), shedder(200, 1)],
+    filters: [sure_filter(1)],
+  }
+
+  shed = crowd_of(after_burst(design, [idle(20)]))
+  expect is_share(shed.in_filters, 0.313) and is_share(shed.settled, 0.328)
 }
 
 test "the flow and the floor of a zone share its flakes, by the leg's pump delivery" {

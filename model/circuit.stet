@@ -31,6 +31,12 @@ pub type Circuit {
   claim every zone, outlets in @outlets {
     every at in outlets { is_outlet(@passages, at, zone) }
   }
+  // No flowing passage is left out, however small its flow.
+  claim every zone, outlets in @outlets {
+    every at in 0..@passages.size {
+      if is_outlet(@passages, at, zone) { outlets.has(at) }
+    }
+  }
 
 pub spec fn is_outlet(passages: [Passage], at: Int, zone: Int) -> Bool {
   0 <= at < passages.size and passages[at].from == zone and passages[at].flow_l_min > 0.0
@@ -90,6 +96,9 @@ fn Zone.check(self, index: Int, passages: [Passage]) {
 
 fn find_outlets(passages: [Passage], zone: Int) -> List<Size> {
   claim every at in result { is_outlet(passages, at, zone) }
+  claim every at in 0..passages.size {
+    if is_outlet(passages, at, zone) { result.has(at) }
+  }
 
   var outlets = List<Size>()
   for at, passage in passages {
