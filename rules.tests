@@ -56,6 +56,9 @@ type Step =
   | clean_plug(PlugNumber)
   | replace_filter(FilterNumber)
 
+// Looking at every particle in every second costs the square of a life's length.
+type Life = List<Step> where it.size <= 40
+
 fn perform(edit gearbox: Gearbox, step: Step) {
   match step {
     :fly(seconds, is_starved) =>
@@ -92,10 +95,7 @@ fn is_possible_in_a_second(design: Design, flowing: [Passage], was: State, now: 
   }
 }
 
-test "in each second, a particle goes along one flowing passage at most" (
-  steps: List<Step>,
-  seed: u64,
-) {
+test "in each second, a particle goes along one flowing passage at most" (steps: Life, seed: u64) {
   design = busy_design()
   var gearbox = Gearbox.new(design, seed), routing = Routing.usual
   for step in second_by_second(steps) {
@@ -114,10 +114,7 @@ test "in each second, a particle goes along one flowing passage at most" (
   }
 }
 
-test "the warning times are just when the reported catch grew enough" (
-  steps: List<Step>,
-  seed: u64,
-) {
+test "the warning times are just when the reported catch grew enough" (steps: Life, seed: u64) {
   var gearbox = Gearbox.new(busy_design(), seed), was_bridged = [false; 3]
   var times = List.filled_by(3, _ => List<Int>())
   for step in second_by_second(steps) {
@@ -133,7 +130,7 @@ test "the warning times are just when the reported catch grew enough" (
 }
 
 test "a filter's load is the area of its reported catch, and it's bypassed once that fills it" (
-  steps: List<Step>,
+  steps: Life,
   seed: u64,
 ) {
   design = busy_design()
@@ -151,7 +148,7 @@ test "a filter's load is the area of its reported catch, and it's bypassed once 
 }
 
 test "each part fails just when its reported damage reaches its own limit" (
-  steps: List<Step>,
+  steps: Life,
   seed: u64,
 ) {
   design = busy_design()
