@@ -270,3 +270,49 @@ test "a bad design is refused by its field" {
 
   expect Gearbox.new(design, 1) fails Problem { fault, index: 0 }
 }
+
+// It has more passages than zones, so that one count can't pass for the other.
+fn ring_with_relief() -> Design {
+  Design { ..ring(), passages: ring().passages + [pipe(2, 1, 0.0)] }
+}
+
+test "a bad part is refused by its position, after a good one" {
+  good = Part { ..sample_gear(), zone: 2, density_kg_m3: 1.0e9 }
+  (part, fault) = each(
+    (Part { ..good, rpm: -1.0 }, Fault.part_rpm),
+    (Part { ..good, zone: -1 }, Fault.part_zone),
+    (Part { ..good, zone: 3 }, Fault.part_zone),
+    (Part { ..good, density_kg_m3: 1.1e9 }, Fault.part_density),
+  )
+
+  design = Design { ..ring_with_relief(), parts: [good, part] }
+  expect Gearbox.new(design, 1) fails Problem { fault, index: 1 }
+}
+
+test "a bad plug is refused by its position, after a good one" {
+  good = Plug { ..sure_plug(3), gap_um: 1_000_000_000, reach_percent: 1 }
+  (plug, fault) = each(
+    (Plug { ..good, passage: -1 }, Fault.plug_passage),
+    (Plug { ..good, passage: 4 }, Fault.plug_passage),
+    (Plug { ..good, capture: flat(1.1) }, Fault.plug_capture),
+    (Plug { ..good, gap_um: 1_000_000_001 }, Fault.plug_gap),
+    (Plug { ..good, reach_percent: 0 }, Fault.plug_reach),
+  )
+
+  design = Design { ..ring_with_relief(), plugs: [good, plug] }
+  expect Gearbox.new(design, 1) fails Problem { fault, index: 1 }
+}
+
+test "a bad filter is refused by its position, after a good one" {
+  good = sure_filter(3)
+  (filter, fault) = each(
+    (Filter { ..good, passage: 4 }, Fault.filter_passage),
+    (Filter { ..good, capture: flat(-0.1) }, Fault.filter_capture),
+    (Filter { ..good, capacity_mm2: 1.1e9 }, Fault.filter_capacity),
+  )
+
+  design = Design { ..ring_with_relief(), filters: [good, filter] }
+  expect Gearbox.new(design, 1) fails Problem { fault, index: 1 }
+}
+
+expect Problem { fault: :flow_count }.message() == "there must be one flow for each passage"

@@ -27,6 +27,8 @@ test "a zone's flows have to balance, give or take rounding" {
 test "a bad passage is refused" {
   (passage, fault) = each(
     (pipe(-1, 0, 1.0), Fault.passage_ends),
+    (pipe(2, 0, 1.0), Fault.passage_ends),
+    (pipe(1, -1, 1.0), Fault.passage_ends),
     (pipe(1, 2, 1.0), Fault.passage_ends),
     (pipe(1, 0, -1.0), Fault.passage_flow),
     (pipe(1, 0, F64.nan()), Fault.passage_flow),
