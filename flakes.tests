@@ -215,7 +215,8 @@ test "a service that's refused changes nothing" {
 }
 
 test "another seed takes the flakes elsewhere" {
-  (first, second) = (flown(ring(), [cruise(600)], 1), flown(ring(), [cruise(600)], 2))
+  other: u64 = each(2, 0x1_0000_0001)
+  (first, second) = (flown(ring(), [cruise(600)], 1), flown(ring(), [cruise(600)], other))
   expect first.particles() != second.particles()
 }
 

@@ -85,10 +85,11 @@ test "flakes settle by their size, their source's density and the leg's oil temp
 }
 
 test "flakes sink faster in lighter oil" {
-  // At half the density the oil has half the drag, and the steel weighs 7300/6800 as much in it.
+  // At half the density the oil has half the drag, and a flake weighs more in it.
+  (density_kg_m3, settled) = each((7800.0, 0.894), (1000.0, 0.143))
   oil = Oil { ..sample_oil(), density_kg_m3: 500.0 }
-  design = Design { ..ring(), oil, parts: [bystander(), shedder(200, 1)] }
-  expect is_share(crowd_of(after_burst(design, [Leg { ..idle(10), pump: 0.0 }])).settled, 0.894)
+  design = Design { ..ring(), oil, parts: [bystander(), Part { ..shedder(200, 1), density_kg_m3 }] }
+  expect is_share(crowd_of(after_burst(design, [Leg { ..idle(10), pump: 0.0 }])).settled, settled)
 }
 
 test "a larger zone holds its flakes longer" {
