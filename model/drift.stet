@@ -128,12 +128,12 @@ pub fn Drift.pass_second(edit self, currents: [Current]) -> List<Size> {
   claim every id: Size { @waits(id) + result.count_of(id) <= (old self).waits(id) }
 
   var due = end_floating_waits(edit @floating, currents)
-  for zone in 0..@beds.size { @beds[zone].end_waits(currents[zone], edit due) }
+  for zone, edit bed in @beds { bed.end_waits(currents[zone], edit due) }
 
   due
 }
 
-fn end_floating_waits(edit floating: List<Floating>, currents: [Current]) -> List<Size> {
+inline fn end_floating_waits(edit floating: List<Floating>, currents: [Current]) -> List<Size> {
   claim every id: Size {
     floats(floating, id) + result.count_of(id) <= floats(old floating, id)
   }
@@ -152,7 +152,7 @@ fn end_floating_waits(edit floating: List<Floating>, currents: [Current]) -> Lis
   due
 }
 
-fn Bed.end_waits(edit self, current: Current, edit due: List<Size>) {
+inline fn Bed.end_waits(edit self, current: Current, edit due: List<Size>) {
   claim every id: Size {
     @waits(id) + due.count_of(id) == (old self).waits(id) + (old due).count_of(id)
   }

@@ -136,7 +136,7 @@ pub fn Machine.fly_leg(edit self, leg: Leg) {
   }
 }
 
-fn Machine.fly_second(edit self, leg: Leg, zone_currents: [Current], duties: [F64]) {
+inline fn Machine.fly_second(edit self, leg: Leg, zone_currents: [Current], duties: [F64]) {
   claim follows_flow(old @debris.particles, @debris.particles, @circuit, leg.pump)
   claim went_with_flow(old self, @debris.particles, most_passages(1, leg.pump))
   claim records_times(old self, self, old @seconds + 1, @seconds)
@@ -151,7 +151,7 @@ fn Machine.fly_second(edit self, leg: Leg, zone_currents: [Current], duties: [F6
   for at, edit surface in @surfaces { surface.wear(duties[at], @seconds) }
 }
 
-fn Machine.move_due_particles(edit self, leg: Leg, zone_currents: [Current]) {
+inline fn Machine.move_due_particles(edit self, leg: Leg, zone_currents: [Current]) {
   claim follows_flow(old @debris.particles, @debris.particles, @circuit, leg.pump)
   claim records_times(old self, self, @seconds, @seconds)
 
