@@ -15,8 +15,10 @@
 2. Particles travel only along passages with flowing oil.
 3. A plug warns only when its catch can bridge its gap, and then it does warn.
 4. Changing the oil never repairs damage, and neither does anything else.
-5. A reported catch is just what that plug or filter holds, sorted by size and then by source.
+5. A reported catch is just what that plug or filter holds, sorted by size and then by source. A
+   filter's load is the area of its catch.
 6. The same design, seed and flying give the same results, however the flying is split into calls.
+7. A service drains what's in that one plug, filter or fill of oil, and nothing else.
 
 ## Other rules
 - A zone's flows in and out must agree to within 1%, in the design and in `set_flows`.

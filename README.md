@@ -94,18 +94,38 @@ On one core, 5,000 hours of a gearbox with 50 parts and 2 million particles took
 Only suspended particles cost time, so a design with nothing to catch them is much slower.
 
 ## What's proved
-- No call loses a particle, changes its source or size, or brings back a drained one. Its type gives
-  it exactly one of the four states.
-- A particle changes zone, or is caught, only by a passage that starts in its zone and has a flow,
-  with the pump running. None gets out of a group of zones that no oil flows out of.
-- A report says that a plug is warning exactly when the particles on it can bridge its gap.
-- No call lowers a part's damage, and an oil change leaves parts, plugs and filters as they were.
-- The tally of a catch is sorted by size and source, and counts each of its particles once. Putting
-  each tally under the right plug or filter in the report is only tested.
+These hold for every design, seed and call that returns. The flakes.h from `stet release` lists the
+claims beside each function, as proved. `stet build` proves nothing, so its header calls them all
+unproved.
 
-These are only tested: the wear, shedding, settling, denting and capture rates, the filter's bypass,
-the times in a report, checking and taking in your design and flows, that splitting a flight into
-more calls changes nothing, and the calls from C.
+- **No particle is lost.** No call loses one, changes its source or size, or brings back a drained
+  one. Its source is a part of your design, and its type gives it exactly one of the four states.
+- **Only with the flow.** After `fly`, a chain of flowing passages leads to each particle from where
+  it was, or from its part's zone if it's new. The chain has at most one passage for each second
+  that the pump ran, and a newly caught particle's chain ends with its plug's or filter's passage.
+  Flying drains nothing, and lets go of nothing that's caught.
+- **No false or missed warning.** A report says that a plug is warning exactly when the particles on
+  it can bridge its gap. They're all from magnetic parts.
+- **No repair.** No call lowers a part's damage, and an oil change leaves parts, plugs and filters
+  as they were.
+- **A true report.** Each plug and filter is listed with its own catch, sorted by size and source,
+  with each particle counted once. A filter's load comes from just the particles in it, and it's
+  bypassed exactly when that reaches its capacity. Each part is listed with its own damage, dents
+  and counts of particles, and has failed exactly when its damage has reached its limit.
+- **Times.** A warning, bypass or failure that begins during `fly` gets one time, within that call,
+  and flying changes no earlier time. Valid legs are flown in full unless `max_particles` is reached.
+- **Services.** `change_oil`, `clean_plug` and `replace_filter` drain all the particles in that one
+  thing, and no others. Any plug or filter of the design can be serviced, which leaves the rest alone.
+- **Your input.** A new gearbox has just the design that you gave, and `set_flows` gives each
+  passage the flow that you gave. A call that refuses your input changes nothing.
+
+The proofs say what can't happen to a particle, and not that anything does. These are only tested:
+- That parts wear, shed and are dented, that particles move and are caught, and at what rates.
+  rates.tests compares them with numbers that were worked out by hand.
+- That a time is the exact second within a longer call, and the formula for a catch's area.
+- Which designs and flows are accepted, and which fault a refusal names.
+- That a seed repeats its results, however the flying is split into calls.
+- The calls from C.
 
 Indexes and arithmetic are checked at run time. If such a check fails, or memory runs out, the C
 program aborts, unless it made the call inside `flakes_TRY`.

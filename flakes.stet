@@ -204,4 +204,9 @@ export fn Gearbox.report(self) -> Report {
 }
 
 // Every particle, in the order that they were shed.
-export fn Gearbox.particles(self) -> [Particle] { @machine.debris.particles }
+export fn Gearbox.particles(self) -> [Particle] {
+  // The other calls' claims read the particles through this one, so it mustn't leave any out.
+  claim result == @machine.debris.particles
+
+  @machine.debris.particles
+}
