@@ -113,9 +113,11 @@ unproved.
   bypassed exactly when that reaches its capacity. Each part is listed with its own damage, dents
   and counts of particles, and has failed exactly when its damage has reached its limit.
 - **Times.** A warning, bypass or failure that begins during `fly` gets one time, within that call,
-  and flying changes no earlier time. Valid legs are flown in full unless `max_particles` is reached.
+  and flying changes no earlier time. Valid legs are flown in full, unless `max_particles` is
+  reached.
 - **Services.** `change_oil`, `clean_plug` and `replace_filter` drain all the particles in that one
-  thing, and no others. Any plug or filter of the design can be serviced, which leaves the rest alone.
+  thing, and no others. Any plug or filter of the design can be serviced, which leaves the other
+  plugs and filters as they were.
 - **Your input.** A new gearbox has just the design that you gave, and `set_flows` gives each
   passage the flow that you gave. A call that refuses your input changes nothing.
 
