@@ -39,8 +39,8 @@ pub fn Filter.check(self, index: Int, passage_count: Int) {
 
 pub type FittedPlug {
   pub readonly plug: Plug,
-  // The sum of the sizes of the particles on it.
-  pub readonly catch_um: Int = 0,
+  // The sum of the sizes of the particles on it. A plug never fills up, so an Int could overflow.
+  pub readonly catch_um: i128 = 0,
   pub readonly is_warning: Bool = false,
   pub readonly warning_times: List<Int> = [],
 }
