@@ -201,6 +201,15 @@ test "a blocked jet strands a part's flakes until it's cleared" {
   expect gearbox.report().parts[0].shed == Whereabouts { on_plugs: 190 }
 }
 
+test "sludge still reaches a plug after a second of the largest flow" {
+  var gearbox = Gearbox.new(Design { ..ring(), plugs: [sure_plug(1)] }, 1)
+  gearbox.set_flows([1.0e9, 1.0e9, 1.0e9])
+  gearbox.fly([Leg { ..idle(1), pump: 1.0e9 }])
+  gearbox.set_flows([6.0, 6.0, 6.0])
+  gearbox.fly([cruise(600), idle(9000)])
+  expect gearbox.report().parts[0].shed == Whereabouts { on_plugs: 190 }
+}
+
 test "a service that's refused changes nothing" {
   design = Design { ..ring(), plugs: [sure_plug(1)], filters: [sure_filter(1)] }
   var gearbox = flown(design, [cruise(100)])
