@@ -64,3 +64,28 @@ test "sludge lifts by its chance in each turnover" {
 test "still oil lifts nothing" {
   expect share_moved(resting_crowd(1.0), tank(0.0), 100) == 0.0
 }
+
+// From far below a real zone's turnovers in a second, to the most that the caller's limits allow.
+type PowerOfTen = Int where -9 <= it <= 25
+
+test "sludge lifts at the same rate, however much oil has been through its zone" (
+  earlier: [PowerOfTen; 3],
+) {
+  var drift = Drift.new(1), rng = random.new(3)
+  drift.rest(crowd, 0, 1.0e-40, edit rng)  // This one outlasts any flow.
+  for power in earlier {
+    flood = Current { turnovers_per_second: F64(10).pow(F64(power)), settling_per_speed: 0.0 }
+    expect drift.pass_second([flood]).is_empty()
+  }
+
+  for id in 0..crowd { drift.rest(id, 0, 0.3, edit rng) }
+  expect share_moved(drift, tank(1.0), 10).is_near(0.3, tolerance)
+}
+
+test "sludge that's waiting keeps its chance in each turnover, through any flow" {
+  // It has an even chance of lifting in ten seconds of this flow.
+  turnovers_per_second = F64(10).pow(F64(each(0..=25)))
+  lift_chance = -(F64(0.5).ln() / (10.0 * turnovers_per_second)).expm1()
+  flood = Current { turnovers_per_second, settling_per_speed: 0.0 }
+  expect share_moved(resting_crowd(lift_chance), [flood], 10).is_near(0.5, tolerance)
+}
