@@ -65,6 +65,10 @@ type Resting { id: Size, lifts_after_turnovers: F64 }
 // costs nothing while it waits.
 type Bed { turnovers: F64 = 0.0, resting: Heap<Resting> = Heap() }
 
+// A bed starts its count again after this many. A much larger count would round away a second's
+// flow, and its sludge would never lift.
+const max_turnovers = 1.0e6
+
 pub type Drift { floating: List<Floating>, beds: List<Bed> }
 
 // How many waits a particle has. With two, it could move twice in a second.
@@ -166,4 +170,17 @@ inline fn Bed.end_waits(edit self, current: Current, edit due: List<Size>) {
     due.push(next.id)
     @resting.pop(lifts_sooner)
   }
+
+  if @turnovers > max_turnovers { @restart_count() }
+}
+
+fn Bed.restart_count(edit self) {
+  claim every id: Size { @waits(id) == (old self).waits(id) }
+
+  resting = @resting.unordered().map(particle => Resting {
+    ..particle,
+    lifts_after_turnovers: particle.lifts_after_turnovers - @turnovers,
+  })
+
+  self = Bed { resting: Heap.of(resting, lifts_sooner) }
 }
