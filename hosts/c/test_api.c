@@ -4,6 +4,7 @@
 #include <assert.h>
 #include <math.h>
 #include <string.h>
+#include <time.h>
 
 // One gear that wears 0.01 mm² a second, in a loop whose plug catches every flake.
 static flakes_GearboxOrProblem make(int64_t gap_um, int64_t max_particles) {
@@ -100,9 +101,29 @@ static void test_runaway_wear_stops_at_a_million_particles(void) {
   flakes_drop_Gearbox(&gearbox);
 }
 
+// A program that plots a gearbox's life takes a report after each flight. The reports take a few
+// hundredths of the flying's time, so this doesn't depend on the machine.
+static void test_a_report_after_each_flight_costs_less_than_the_flying(void) {
+  flakes_Gearbox gearbox = made(1000000);
+  clock_t flying = 0, reporting = 0;
+  for (int flight = 0; flight < 500; flight++) {
+    clock_t start = clock();
+    assert(is_ok(fly(&gearbox, 3600, 1)));
+    clock_t landed = clock();
+    flakes_Report report = flakes_Gearbox_report(&gearbox);
+    flakes_drop_Report(&report);
+    flying += landed - start;
+    reporting += clock() - landed;
+  }
+
+  assert(reporting < flying);
+  flakes_drop_Gearbox(&gearbox);
+}
+
 int main(void) {
   test_a_report_outlives_its_gearbox();
   test_servicing_drains_the_flakes();
   test_bad_input_comes_back_as_a_problem();
   test_runaway_wear_stops_at_a_million_particles();
+  test_a_report_after_each_flight_costs_less_than_the_flying();
 }
