@@ -57,6 +57,10 @@ pub fn part_reports(surfaces: [Surface], particles: [Particle]) -> List<PartRepo
   })
 }
 
+// How many items a plug's or a filter's report has.
+pub spec fn PlugReport.length(self) -> Int { 1 + @warning_times.size + @caught.size }
+pub spec fn FilterReport.length(self) -> Int { 1 + @caught.size }
+
 pub fn plug_reports(traps: Traps, particles: [Particle]) -> List<PlugReport> {
   List.filled_by(traps.plugs.size, at => PlugReport {
     is_warning: traps.plugs[at].is_warning,
