@@ -3,15 +3,14 @@
 
 import cost
 import ./model/circuit { has_new_flows }
+import ./model/counts { is_tally, is_whereabouts }
 import ./model/debris {
   Particle, catch_um, catch_um2, drains_catch, drains_oil, keeps_particles, stays_within,
 }
 import ./model/design { Design, Leg }
 import ./model/machine { Machine }
 import ./model/problem { Problem, insist }
-import ./model/report {
-  Report, filter_reports, is_tally, is_whereabouts, part_reports, plug_reports,
-}
+import ./model/report { Report, filter_reports, part_reports, plug_reports }
 import ./model/times { records_times }
 import ./model/traps { empties, load_mm2 }
 import ./model/travel { journey_goes_on, most_passages, pumped_seconds, went_with_flow }
@@ -205,9 +204,9 @@ export fn Gearbox.report(self) -> Report {
 
   Report {
     seconds: @machine.seconds,
-    parts: part_reports(@machine.surfaces, @particles()),
-    plugs: plug_reports(@machine.traps, @particles()),
-    filters: filter_reports(@machine.traps, @particles()),
+    parts: part_reports(@machine.surfaces, @machine.debris),
+    plugs: plug_reports(@machine.traps, @machine.debris),
+    filters: filter_reports(@machine.traps, @machine.debris),
   }
 }
 

@@ -1,8 +1,9 @@
+import ./model/counts { Tally, Whereabouts }
 import ./model/curve { Point }
 import ./model/debris { State }
 import ./model/drift { Oil }
 import ./model/problem { Fault }
-import ./model/report { FilterReport, PlugReport, Tally, Whereabouts }
+import ./model/report { FilterReport, PlugReport }
 import ./model/samples {
   cruise, flat, idle, pipe, ring, sample_gear, sample_oil, starved, sure_filter, sure_plug,
 }

@@ -3,10 +3,10 @@
 
 import ./flakes { Gearbox }
 import ./model/circuit { Zone }
+import ./model/counts { Whereabouts }
 import ./model/curve { Point }
 import ./model/design { Design, Leg }
 import ./model/drift { Oil }
-import ./model/report { Whereabouts }
 import ./model/samples {
   cruise, flat, idle, pipe, ring, sample_gear, sample_oil, sure_filter, sure_plug, swept_zone,
 }

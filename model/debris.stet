@@ -1,6 +1,8 @@
 // The record of every particle that has been shed, and the only ways in which one can move.
 
+import cost
 import ./circuit { Passage }
+import ./counts { Tally, Whereabouts, add_one, is_tally, is_whereabouts, still_tallies }
 
 // A plug or a filter, by its position in the design.
 pub type Holder = plug(Size) | filter(Size)
@@ -15,8 +17,22 @@ pub data Particle {
   state: State,
 }
 
-// A particle's id is its position in the list.
-pub type Debris { pub readonly particles: List<Particle> }
+// The counts are kept up as the particles move, so that a report needn't go through them all.
+pub type Debris {
+  // A particle's id is its position here.
+  pub readonly particles: List<Particle>,
+  // For each part, where its particles are.
+  pub readonly whereabouts: List<Whereabouts>,
+  catches: Map<Holder, List<Tally>>,
+}
+  claim every source, counts in @whereabouts { is_whereabouts(counts, @particles, source) }
+  // **No particle is lost.** Each of a part's particles is counted once.
+  claim every source, counts in @whereabouts {
+    counts.suspended + counts.settled + counts.on_plugs + counts.in_filters + counts.drained
+      == @particles.count(particle => particle.source == source)
+  }
+  // **A true catch.**
+  claim every holder: Holder { is_tally(@catches.get(holder) else [], @particles, holder) }
   // **No particle is lost.**
   claim every method { keeps_particles(old @particles, @particles) }
 
@@ -68,11 +84,27 @@ spec fn same_catches(before: [Particle], after: [Particle]) -> Bool {
   }
 }
 
-pub fn Debris.new() -> Debris { Debris { particles: [] } }
+pub fn Debris.new(part_count: Size) -> Debris {
+  Debris { particles: [], whereabouts: List.filled(part_count, Whereabouts {}), catches: Map() }
+}
+
+pub fn Debris.caught_by(self, holder: Holder) -> List<Tally> {
+  claim is_tally(result, @particles, holder)
+  claim cost.steps() <= 10 + 2 * result.size
+
+  @catches.get(holder) else []
+}
+
+fn Particle.become(edit self, state: State, edit whereabouts: List<Whereabouts>) {
+  whereabouts[@source].add(@state, -1)
+  whereabouts[@source].add(state, 1)
+  @state = state
+}
 
 // Returns the new particle's id.
 pub fn Debris.shed(edit self, source: Size, size_um: Size, zone: Size) -> Size {
   @particles.push(Particle { source, size_um, state: :suspended(zone) })
+  @whereabouts[source].suspended += 1
   @particles.size - 1
 }
 
@@ -80,14 +112,14 @@ pub fn Debris.settle(edit self, id: Size) {
   claim same_catches(old @particles, @particles)
 
   :suspended(zone) = @particles[id].state else panic("only a suspended particle settles")
-  @particles[id].state = :settled(zone)
+  @particles[id].become(:settled(zone), edit @whereabouts)
 }
 
 pub fn Debris.lift(edit self, id: Size) {
   claim same_catches(old @particles, @particles)
 
   :settled(zone) = @particles[id].state else panic("only a settled particle is lifted")
-  @particles[id].state = :suspended(zone)
+  @particles[id].become(:suspended(zone), edit @whereabouts)
 }
 
 // Whether the passage has flowing oil, and starts where the particle is suspended.
@@ -104,7 +136,7 @@ pub fn Debris.carry(edit self, id: Size, passage: Passage, pump: F64) {
 
   claim same_catches(old @particles, @particles)
 
-  @particles[id].state = :suspended(passage.to)
+  @particles[id].become(:suspended(passage.to), edit @whereabouts)
 }
 
 // The passage is the one that the holder is in.
@@ -112,7 +144,15 @@ pub fn Debris.trap(edit self, id: Size, holder: Holder, passage: Passage, pump: 
   // **Only with the flow.**
   proved require id < @particles.size and can_enter(@particles[id], passage, pump)
 
-  @particles[id].state = :caught(holder)
+  @particles[id].become(:caught(holder), edit @whereabouts)
+  add_one(edit @catches.get_or_insert(holder, []), @particles[id].size_um, @particles[id].source)
+  proof still_tallies(
+    (old @catches).get(holder) else [],
+    @catches[holder],
+    old @particles,
+    id,
+    holder,
+  )
 }
 
 pub spec fn drains_oil(before: [Particle], after: [Particle]) -> Bool {
@@ -125,7 +165,7 @@ pub fn Debris.drain_oil(edit self) {
   claim drains_oil(old @particles, @particles)
 
   for edit particle in @particles {
-    if particle.state is :suspended(_) { particle.state = :drained }
+    if particle.state is :suspended(_) { particle.become(:drained, edit @whereabouts) }
   }
 }
 
@@ -139,6 +179,8 @@ pub fn Debris.discard_catch(edit self, holder: Holder) {
   claim drains_catch(old @particles, @particles, holder)
 
   for edit particle in @particles {
-    if particle.state == :caught(holder) { particle.state = :drained }
+    if particle.state == :caught(holder) { particle.become(:drained, edit @whereabouts) }
   }
+
+  @catches[holder] = []
 }

@@ -37,6 +37,7 @@ pub type Machine {
     particle.source < @surfaces.size
       and (particle.state is not :caught(:plug(_)) or @surfaces[particle.source].part.is_magnetic)
   }
+  claim @debris.whereabouts.size == @surfaces.size
   // **No false or missed warning.** The total that a plug goes by is that of the particles on it.
   claim every at, fitted in @traps.plugs { fitted.catch_um == catch_um(@debris.particles, at) }
   // **A true catch.** The load that a filter goes by is that of the particles in it.
@@ -78,7 +79,7 @@ pub fn Machine.new(design: Design, seed: u64) -> Machine {
     circuit,
     surfaces: design.parts.map(part => Surface.new(part)),
     traps: Traps.new(design.plugs, design.filters),
-    debris: Debris.new(),
+    debris: Debris.new(design.parts.size),
     drift: Drift.new(design.zones.size),
     max_particles: design.max_particles,
     rng: random.new(seed),

@@ -1,11 +1,10 @@
 // The results that the caller plots. Each time is in seconds since the gearbox was made.
 
-import ./debris { Holder, Particle }
+import cost
+import ./counts { Tally, Whereabouts }
+import ./debris { Debris }
 import ./traps { Traps, load_mm2 }
 import ./wear { Surface }
-
-// How many particles of one size, from one part, are in a catch.
-pub data Tally { size_um: Int, source: Int, count: Int }
 
 pub data PlugReport {
   is_warning: Bool,
@@ -21,15 +20,6 @@ pub data FilterReport {
   bypassed_at: Int?,
   // What's in it now, from the smallest size up, and then by source.
   caught: List<Tally>,
-}
-
-// Where the particles that one part has shed are now.
-pub data Whereabouts {
-  suspended: Int = 0,
-  settled: Int = 0,
-  on_plugs: Int = 0,
-  in_filters: Int = 0,
-  drained: Int = 0,
 }
 
 pub data PartReport {
@@ -48,12 +38,12 @@ pub data Report {
   filters: List<FilterReport>,
 }
 
-pub fn part_reports(surfaces: [Surface], particles: [Particle]) -> List<PartReport> {
+pub fn part_reports(surfaces: [Surface], debris: Debris) -> List<PartReport> {
   List.filled_by(surfaces.size, at => PartReport {
     damage_mm2: surfaces[at].damage_mm2,
     failed_at: surfaces[at].failed_at,
     dents: surfaces[at].dents,
-    shed: whereabouts(particles, at),
+    shed: debris.whereabouts[at],
   })
 }
 
@@ -61,107 +51,36 @@ pub fn part_reports(surfaces: [Surface], particles: [Particle]) -> List<PartRepo
 pub spec fn PlugReport.length(self) -> Int { 1 + @warning_times.size + @caught.size }
 pub spec fn FilterReport.length(self) -> Int { 1 + @caught.size }
 
-pub fn plug_reports(traps: Traps, particles: [Particle]) -> List<PlugReport> {
-  List.filled_by(traps.plugs.size, at => PlugReport {
-    is_warning: traps.plugs[at].is_warning,
-    warning_times: traps.plugs[at].warning_times,
-    caught: tally(particles, :plug(at)),
-  })
-}
+pub fn plug_reports(traps: Traps, debris: Debris) -> List<PlugReport> {
+  claim cost.steps() <= 20 * result.sum(plug => plug.length())
 
-pub fn filter_reports(traps: Traps, particles: [Particle]) -> List<FilterReport> {
-  List.filled_by(traps.filters.size, at => FilterReport {
-    load_mm2: load_mm2(traps.filters[at].catch_um2),
-    bypassed_at: traps.filters[at].bypassed_at,
-    caught: tally(particles, :filter(at)),
-  })
-}
+  var reports = List<PlugReport>()
+  for at, fitted in traps.plugs {
+    invariant cost.steps() <= 20 * reports.sum(plug => plug.length())
 
-pub spec fn is_whereabouts(counts: Whereabouts, particles: [Particle], source: Int) -> Bool {
-  states = particles.filter(particle => particle.source == source).map(particle => particle.state)
-  counts.suspended == states.count(state => state is :suspended(_))
-    and counts.settled == states.count(state => state is :settled(_))
-    and counts.on_plugs == states.count(state => state is :caught(:plug(_)))
-    and counts.in_filters == states.count(state => state is :caught(:filter(_)))
-    and counts.drained == states.count(state => state is :drained)
-}
-
-fn whereabouts(particles: [Particle], source: Int) -> Whereabouts {
-  claim is_whereabouts(result, particles, source)
-
-  // **No particle is lost.** Each of the part's particles is counted once.
-  claim result.suspended + result.settled + result.on_plugs + result.in_filters + result.drained
-    == particles.count(particle => particle.source == source)
-
-  var counts = Whereabouts {}
-  for particle in particles {
-    if particle.source != source { continue }
-    match particle.state {
-      :suspended(_) => counts.suspended += 1
-      :settled(_) => counts.settled += 1
-      :caught(:plug(_)) => counts.on_plugs += 1
-      :caught(:filter(_)) => counts.in_filters += 1
-      :drained => counts.drained += 1
-    }
+    reports.push(PlugReport {
+      is_warning: fitted.is_warning,
+      warning_times: fitted.warning_times,
+      caught: debris.caught_by(:plug(at)),
+    })
   }
 
-  counts
+  reports
 }
 
-// The rows are sorted, each has the right count, and together they have all of the holder's catch.
-pub spec fn is_tally(rows: [Tally], particles: [Particle], holder: Holder) -> Bool {
-  is_in_order(rows)
-    and every row in rows {
-      row.count > 0 and row.count == held(particles, holder, row.size_um, row.source)
-    }
-    and rows.sum(row => row.count) == particles.count(particle => particle.state == :caught(holder))
-}
+pub fn filter_reports(traps: Traps, debris: Debris) -> List<FilterReport> {
+  claim cost.steps() <= 20 * result.sum(filter => filter.length())
 
-fn tally(particles: [Particle], holder: Holder) -> List<Tally> {
-  // **A true catch.**
-  claim is_tally(result, particles, holder)
+  var reports = List<FilterReport>()
+  for at, fitted in traps.filters {
+    invariant cost.steps() <= 20 * reports.sum(filter => filter.length())
 
-  var rows = List<Tally>()
-  for done, particle in particles {
-    invariant is_in_order(rows)
-    invariant every row in rows {
-      row.count > 0 and row.count == held(particles[..done], holder, row.size_um, row.source)
-    }
-
-    invariant rows.sum(row => row.count)
-      == particles[..done].count(earlier => earlier.state == :caught(holder))
-    invariant every earlier in particles[..done] {
-      earlier.state != :caught(holder)
-        or rows.any(row => row.size_um == earlier.size_um and row.source == earlier.source)
-    }
-
-    if particle.state == :caught(holder) { add_one(edit rows, particle.size_um, particle.source) }
+    reports.push(FilterReport {
+      load_mm2: load_mm2(fitted.catch_um2),
+      bypassed_at: fitted.bypassed_at,
+      caught: debris.caught_by(:filter(at)),
+    })
   }
 
-  rows
-}
-
-fn add_one(edit rows: List<Tally>, size_um: Int, source: Int) {
-  at = rows.find_where(row => (row.size_um, row.source) >= (size_um, source)) else rows.size
-  if at < rows.size and rows[at].size_um == size_um and rows[at].source == source {
-    rows[at].count += 1
-  } else {
-    rows.insert(at, Tally { size_um, source, count: 1 })
-  }
-}
-
-spec fn is_in_order(rows: [Tally]) -> Bool {
-  every j in 0..rows.size {
-    every i in 0..j {
-      (rows[i].size_um, rows[i].source) < (rows[j].size_um, rows[j].source)
-    }
-  }
-}
-
-spec fn held(particles: [Particle], holder: Holder, size_um: Int, source: Int) -> Int {
-  particles.count(
-    particle => particle.state == :caught(holder)
-      and particle.size_um == size_um
-      and particle.source == source
-  )
+  reports
 }
