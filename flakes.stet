@@ -8,7 +8,7 @@ import ./model/debris {
   Particle, catch_um, catch_um2, drains_catch, drains_oil, keeps_particles, stays_within,
 }
 import ./model/design { Design, Leg }
-import ./model/machine { Machine }
+import ./model/machine { Machine, keeps_waits, stands_still }
 import ./model/problem { Problem, insist }
 import ./model/report { Report, filter_reports, part_reports, plug_reports }
 import ./model/times { records_times }
@@ -91,6 +91,9 @@ export fn Gearbox.change_oil(edit self) {
   // It drains every suspended particle, and no other.
   claim drains_oil(old @particles(), @particles())
 
+  // It takes no time, and strands no sludge.
+  claim stands_still(old @machine, @machine)
+
   @machine.change_oil()
 }
 
@@ -110,6 +113,9 @@ export fn Gearbox.clean_plug(edit self, plug: Int) fails Problem {
   } else {
     fails and identical(self, old self)
   }
+
+  // It takes no time, changes no part, and strands no particle.
+  claim stands_still(old @machine, @machine) and keeps_waits(old @machine, @machine)
 
   insist(0 <= plug < @machine.traps.plugs.size, :no_such_plug, plug)
   @machine.empty(:plug(plug))
@@ -132,6 +138,9 @@ export fn Gearbox.replace_filter(edit self, filter: Int) fails Problem {
     fails and identical(self, old self)
   }
 
+  // It takes no time, changes no part, and strands no particle.
+  claim stands_still(old @machine, @machine) and keeps_waits(old @machine, @machine)
+
   insist(0 <= filter < @machine.traps.filters.size, :no_such_filter, filter)
   @machine.empty(:filter(filter))
 }
@@ -152,7 +161,10 @@ export fn Gearbox.set_flows(edit self, flows_l_min: [F64]) fails Problem {
     identical(self, old self)
   }
 
-  claim @particles() == old @particles()
+  claim @particles() == old @particles() and identical(@machine.traps, old @machine.traps)
+
+  // It takes no time, changes no part, and strands no particle.
+  claim stands_still(old @machine, @machine) and keeps_waits(old @machine, @machine)
 
   @machine.set_flows(flows_l_min)
 }

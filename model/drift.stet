@@ -89,6 +89,8 @@ pub spec fn adds_wait(before: Drift, after: Drift, id: Int) -> Bool {
   }
 }
 
+pub spec fn keeps_sludge(before: Drift, after: Drift) -> Bool { identical(after.beds, before.beds) }
+
 pub fn Drift.new(zone_count: Size) -> Drift {
   claim every id: Size { result.waits(id) == 0 }
 

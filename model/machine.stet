@@ -7,7 +7,7 @@ import ./debris {
   Debris, Holder, Particle, catch_um, catch_um2, changes_only, keeps_particles, stays_within,
 }
 import ./design { Design, Leg }
-import ./drift { Current, Drift, Oil, adds_wait, currents }
+import ./drift { Current, Drift, Oil, adds_wait, currents, keeps_sludge }
 import ./problem { insist }
 import ./times { records_times }
 import ./traps { Traps, keeps_fittings }
@@ -53,6 +53,20 @@ pub spec fn keeps_design(before: Machine, after: Machine) -> Bool {
     and after.max_particles == before.max_particles
     and keeps_parts(before.surfaces, after.surfaces)
     and keeps_fittings(before.traps, after.traps)
+}
+
+// No time has passed, no part has changed, and the sludge and the draws to come are as they were.
+pub spec fn stands_still(before: Machine, after: Machine) -> Bool {
+  keeps_design(before, after)
+    and after.seconds == before.seconds
+    and identical(after.surfaces, before.surfaces)
+    and identical(after.rng, before.rng)
+    and keeps_sludge(before.drift, after.drift)
+}
+
+// Every particle that was waiting to move still is, with as much of its wait left.
+pub spec fn keeps_waits(before: Machine, after: Machine) -> Bool {
+  identical(after.drift, before.drift)
 }
 
 // Whether it has just this design, with no particles, no warnings and only the initial damage.
