@@ -7,7 +7,7 @@ import ./model/debris { Particle, State }
 import ./model/design { Design, Leg }
 import ./model/drift { Oil }
 import ./model/problem { Problem }
-import ./model/samples { cruise, flat, pipe, ring, sample_gear, sure_plug }
+import ./model/samples { cruise, flat, idle, pipe, ring, sample_gear, sure_filter, sure_plug }
 import ./model/traps { Filter, Plug }
 import ./model/wear { FlakeSize, Part }
 
@@ -192,6 +192,57 @@ test "splitting the flying into more calls changes nothing" (steps: List<Step>, 
   for step in steps { perform(edit whole, step) }
   for step in second_by_second(steps) { perform(edit split, step) }
   expect whole.particles() == split.particles() and whole.report() == split.report()
+}
+
+test "whatever was done to a gearbox, flowing oil clears it in the end" (steps: Life, seed: u64) {
+  design = Design { ..busy_design(), filters: busy_design().filters + [sure_filter(1)] }
+  var gearbox = Gearbox.new(design, seed)
+  gearbox.fly([cruise(200)])
+  for step in steps { perform(edit gearbox, step) }
+  gearbox.set_flows(Routing.divided.flows)
+  gearbox.fly([idle(3000)])
+  expect gearbox.particles().all(particle => particle.state is :caught(_) | :drained)
+}
+
+type Count = Int where 0 <= it <= 20
+
+// The oil goes around each loop of zones at one flow, so any mix of loops is in balance.
+type Loop { stops: List<u8>, flow_l_min: u8 } where stops.size <= 10
+type Loops = List<Loop> where it.size <= 5
+
+test "a valid design of any shape is accepted, and wears" (
+  loops: Loops,
+  other_zones: Count,
+  parts: Count,
+  traps: Count,
+) {
+  zones = List.filled(1 + other_zones, ring().zones[1])
+  passages = loops.flat_map(
+    each => List.filled_by(
+      each.stops.size,
+      at => pipe(
+        each.stops[at] % zones.size,
+        each.stops[(at + 1) % each.stops.size] % zones.size,
+        F64(each.flow_l_min),
+      ),
+    )
+  )
+
+  fitted = min(traps, passages.size)
+  design = Design {
+    ..ring(),
+    zones,
+    passages,
+    parts: List.filled_by(parts, at => Part { ..sample_gear(), zone: at % zones.size }),
+    plugs: List.filled_by(fitted, at => sure_plug(at)),
+    filters: List.filled_by(fitted, at => sure_filter(passages.size - 1 - at)),
+    max_particles: max(parts * 3, 1),  // Each part sheds three flakes in this flight.
+  }
+
+  var gearbox = Gearbox.new(design, 1)
+  gearbox.set_flows(passages.map(passage => passage.flow_l_min * 2.0))
+  gearbox.fly([cruise(12)])
+  expect gearbox.particles().size == parts * 3
 }
 
 // A number at an end of its range, or an ordinary one.
