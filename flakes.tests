@@ -114,6 +114,12 @@ test "a full filter is bypassed" {
     and 32 < full < results.plugs[0].warning_times[0]
 }
 
+test "what a full filter lets by is caught by the next one in its passage" {
+  filters: List<Filter> = [Filter { ..sure_filter(0), capacity_mm2: 0.3 }, sure_filter(0)]
+  gearbox = flown(Design { ..ring(), filters }, [cruise(600), idle(600)])
+  expect gearbox.count(:caught(:filter(0))) == 10 and gearbox.count(:caught(:filter(1))) == 180
+}
+
 test "the largest filter takes one of the largest flakes, and is then full" {
   flakes: List<FlakeSize> = [FlakeSize { size_um: 1_000_000_000, share: 1.0 }]
   part = Part { ..sample_gear(), wear: flat(1.0e9), flakes }
@@ -149,6 +155,25 @@ test "a part is dented only while it's turning under load" {
   gearbox = flown(ring_with_sound_part(2), [starved(30), Leg { ..cruise(9000), torque, speed }])
   expect gearbox.report().parts[1].dents == dents
   expect gearbox.report().parts[1].damage_mm2.is_near(F64(dents) * 2.0 * 0.031416, 1.0e-4)
+}
+
+test "a flake of any metal dents a part once on its way in, however often it settles there" {
+  is_magnetic = each(true, false)
+  design = ring_with_sound_part(1)
+  parts: List<Part> = [
+    Part { ..design.parts[0], is_magnetic },
+    Part { ..design.parts[1], wear: flat(0.0) },
+  ]
+
+  legs = [starved(600), Leg { ..cruise(9000), torque: 1.0e-3 }]
+  results = flown(Design { ..design, parts }, legs).report()
+  expect results.parts[0].shed == Whereabouts { in_filters: 190 } and results.parts[1].dents == 190
+}
+
+test "a part that has failed goes on shedding" {
+  part = Part { ..sample_gear(), failure_mm2: 0.095 }
+  gearbox = flown(Design { ..ring(), parts: [part] }, [starved(600)])
+  expect gearbox.report().parts[0].failed_at == 10 and gearbox.particles().size == 190
 }
 
 test "a part isn't dented by its own flakes" {

@@ -57,6 +57,7 @@ test "flow and sinking compete for a particle" {
 test "sludge lifts by its chance in each turnover" {
   expect share_moved(resting_crowd(0.3), tank(1.0), 10).is_near(0.3, tolerance)
   expect share_moved(resting_crowd(0.3), tank(1.0), 20).is_near(0.51, tolerance)
+  expect share_moved(resting_crowd(0.3), tank(0.1), 100).is_near(0.3, tolerance)
   expect share_moved(resting_crowd(1.0), tank(1.0), 1) == 1.0
   expect share_moved(resting_crowd(0.0), tank(1.0), 100) == 0.0
 }
