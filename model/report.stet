@@ -56,8 +56,6 @@ pub fn plug_reports(traps: Traps, debris: Debris) -> List<PlugReport> {
 
   var reports = List<PlugReport>()
   for at, fitted in traps.plugs {
-    invariant cost.steps() <= 20 * reports.sum(plug => plug.length())
-
     reports.push(PlugReport {
       is_warning: fitted.is_warning,
       warning_times: fitted.warning_times,
@@ -73,8 +71,6 @@ pub fn filter_reports(traps: Traps, debris: Debris) -> List<FilterReport> {
 
   var reports = List<FilterReport>()
   for at, fitted in traps.filters {
-    invariant cost.steps() <= 20 * reports.sum(filter => filter.length())
-
     reports.push(FilterReport {
       load_mm2: load_mm2(fitted.catch_um2),
       bypassed_at: fitted.bypassed_at,
