@@ -65,8 +65,8 @@ type Resting { id: Size, lifts_after_turnovers: F64 }
 // costs nothing while it waits.
 type Bed { turnovers: F64 = 0.0, resting: Heap<Resting> = Heap() }
 
-// A bed starts its count again after this many. A much larger count would round away a second's
-// flow, and its sludge would never lift.
+// No wait starts at a count above this. A much larger one would round away a second's flow, and the
+// particle would never lift.
 const max_turnovers = 1.0e6
 
 pub type Drift { floating: List<Floating>, beds: List<Bed> }
@@ -111,6 +111,8 @@ pub fn Drift.rest(edit self, id: Size, zone: Size, lift_chance: F64, edit rng: R
   if lift_chance == 0.0 { return }
 
   edit bed = @beds[zone]
+  if bed.turnovers > max_turnovers { bed.restart_count() }
+
   wait = draw_exposure(edit rng) / -(-lift_chance).log1p()
   bed.resting.push(Resting { id, lifts_after_turnovers: bed.turnovers + wait }, lifts_sooner)
 }
@@ -172,8 +174,6 @@ inline fn Bed.end_waits(edit self, current: Current, edit due: List<Size>) {
     due.push(next.id)
     @resting.pop(lifts_sooner)
   }
-
-  if @turnovers > max_turnovers { @restart_count() }
 }
 
 fn Bed.restart_count(edit self) {

@@ -89,4 +89,10 @@ test "sludge that's waiting keeps its chance in each turnover, through any flow"
   lift_chance = -(F64(0.5).ln() / (10.0 * turnovers_per_second)).expm1()
   flood = Current { turnovers_per_second, settling_per_speed: 0.0 }
   expect share_moved(resting_crowd(lift_chance), [flood], 10).is_near(0.5, tolerance)
+
+  // Another that settles partway through makes no difference to it.
+  var drift = resting_crowd(lift_chance), rng = random.new(3), lifted = 0
+  for _ in 0..5 { lifted += drift.pass_second([flood]).size }
+  drift.rest(crowd, 0, lift_chance, edit rng)
+  expect (F64(lifted) / F64(crowd) + share_moved(drift, [flood], 5)).is_near(0.5, tolerance)
 }
