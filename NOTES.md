@@ -3,22 +3,32 @@
 ## Open questions
 - **When can a catch bridge a gap?** SPEC.md doesn't say. Here the caught flakes lie in a chain, and
   each adds the plug's `reach_percent` of its size. At 100 they lie end to end, which gives the
-  earliest warning that the catch allows. The team should set it from a bench test.
+  earliest warning that the catch allows. The team should set it from a bench test, since it
+  changes the answer: the demo's pump-inlet plug misses the mast bearing in all three trials at 30,
+  and in none at 100.
+- **Should one flake that's wider than the gap warn by itself?** Here it counts for its
+  `reach_percent` like any other, so a 2,000 µm flake on a 1,500 µm gap gives no warning at 60. The
+  alternative is to count the largest flake in full, which would give earlier warnings.
 - **What does an oil change take out?** Here, only the suspended particles. Sludge stays where it
-  settled, and plugs and filters keep their catch until they're serviced themselves.
+  settled, and plugs and filters keep their catch until they're serviced themselves. So a change
+  after the gearbox has stood takes out almost nothing. The alternative is to drain some sludge too.
 - **What is a particle that was wiped off a plug, or thrown away with a filter?** SPEC.md has four
   states, so it counts as drained.
+- **Should a flow that can't come back be refused?** Here each zone need only balance to within 1%.
+  So a zone that recirculates 40 L/min can drain 0.3 L/min with no feed, and a plug in that drain
+  catches flakes. The alternative is to refuse any flowing passage that isn't part of a loop.
 
 ## Rules that always hold
 1. Every particle has one source, and is always suspended, settled, caught or drained. None is lost
    or counted twice.
 2. Particles travel only along passages with flowing oil.
-3. A plug warns only when its catch can bridge its gap, and then it does warn.
+3. A plug warns only when its catch can bridge its gap, as defined above, and then it does warn.
 4. Changing the oil never repairs damage, and neither does anything else.
 5. A reported catch is just what that plug or filter holds, sorted by size and then by source. A
    filter's load is the area of its catch.
 6. The same design, seed and flying give the same results, however the flying is split into calls.
-7. A service drains what's in that one plug, filter or fill of oil, and nothing else.
+7. A service drains what's in that one plug, filter or fill of oil, and nothing else. It takes no
+   time, and changes no part.
 
 ## Other rules
 - A zone's flows in and out must agree to within 1%, in the design and in `set_flows`.
@@ -30,7 +40,7 @@
 - A flake enters the oil in the second after it wears loose. Dents and initial damage shed nothing.
 - A part is dented only while the torque and the speed are above zero, and only by a particle that
   enters its zone, so not at once by one that a neighbor sheds there.
-- A part that has failed goes on wearing.
+- A part that has failed goes on wearing and shedding.
 - In one passage, a particle meets the plugs before the filters, each in the design's order.
 - A plug or a filter never lets go of a particle until it's serviced. A plug never fills up.
 - Cleaning a plug ends its warning and keeps its earlier warning times.

@@ -91,7 +91,9 @@ Plugs compete for the same flakes, so compare places in separate gearboxes, over
   particle up to a second longer than its flow alone would.
 
 On one core, 5,000 hours of a gearbox with 50 parts and 2 million particles took 10 s and 84 MB.
-Only suspended particles cost time, so a design with nothing to catch them is much slower.
+Only suspended particles cost time, so a design with nothing to catch them is much slower. You can
+take a report after every flight, since its cost doesn't grow with the particles. An oil change, a
+cleaned plug or a new filter goes through them all, which took 3 to 6 ms at that size.
 
 ## What's proved
 These hold for every design, seed and call that returns. The flakes.h from `stet release` lists the
@@ -104,26 +106,30 @@ unproved.
   it was, or from its part's zone if it's new. The chain has at most one passage for each second
   that the pump ran, and a newly caught particle's chain ends with its plug's or filter's passage.
   Flying drains nothing, and lets go of nothing that's caught.
-- **No false or missed warning.** A report says that a plug is warning exactly when the particles on
-  it can bridge its gap. They're all from magnetic parts.
+- **No false or missed warning.** A report says that a plug is warning exactly when the sizes of the
+  particles on it, times its `reach_percent`, add up to its gap or more. They're all from magnetic
+  parts.
 - **No repair.** No call lowers a part's damage, and an oil change leaves parts, plugs and filters
   as they were.
 - **A true report.** Each plug and filter is listed with its own catch, sorted by size and source,
   with each particle counted once. A filter's load comes from just the particles in it, and it's
   bypassed exactly when that reaches its capacity. Each part is listed with its own damage, dents
-  and counts of particles, and has failed exactly when its damage has reached its limit.
+  and counts of particles, and has failed exactly when its damage has reached its limit. The
+  work of making a report is in proportion to its length.
 - **Times.** A warning, bypass or failure that begins during `fly` gets one time, within that call,
   and flying changes no earlier time. Valid legs are flown in full, unless `max_particles` is
   reached.
 - **Services.** `change_oil`, `clean_plug` and `replace_filter` drain all the particles in that one
   thing, and no others. Any plug or filter of the design can be serviced, which leaves the other
-  plugs and filters as they were.
+  plugs and filters as they were. No service, nor `set_flows`, moves the clock, changes a part, or
+  changes how long a particle that it leaves has still to wait for its next move.
 - **Your input.** A new gearbox has just the design that you gave, and `set_flows` gives each
   passage the flow that you gave. A call that refuses your input changes nothing.
 
 The proofs say what can't happen to a particle, and not that anything does. These are only tested:
 - That parts wear, shed and are dented, that particles move and are caught, and at what rates.
   rates.tests compares them with numbers that were worked out by hand.
+- That flowing oil never leaves a particle stranded, where its zone's `lift` lets it rise.
 - That a time is the exact second within a longer call, and the formula for a catch's area.
 - Which designs and flows are accepted, and which fault a refusal names.
 - That a seed repeats its results, however the flying is split into calls.
