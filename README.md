@@ -114,8 +114,7 @@ unproved.
 - **A true report.** Each plug and filter is listed with its own catch, sorted by size and source,
   with each particle counted once. A filter's load comes from just the particles in it, and it's
   bypassed exactly when that reaches its capacity. Each part is listed with its own damage, dents
-  and counts of particles, and has failed exactly when its damage has reached its limit. The
-  work of making a report is in proportion to its length.
+  and counts of particles, and has failed exactly when its damage has reached its limit.
 - **Times.** A warning, bypass or failure that begins during `fly` gets one time, within that call,
   and flying changes no earlier time. Valid legs are flown in full, unless `max_particles` is
   reached.
@@ -133,7 +132,7 @@ The proofs say what can't happen to a particle, and not that anything does. Thes
 - That a time is the exact second within a longer call, and the formula for a catch's area.
 - Which designs and flows are accepted, and which fault a refusal names.
 - That a seed repeats its results, however the flying is split into calls.
-- The calls from C.
+- The calls from C, and that a report takes no longer with more particles.
 
 Indexes and arithmetic are checked at run time. If such a check fails, or memory runs out, the C
 program aborts, unless it made the call inside `flakes_TRY`.

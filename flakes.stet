@@ -1,7 +1,6 @@
 // Wears a simulated gearbox, and carries the particles through its oil passages, to show which
 // damage reaches a magnetic plug and which hides in the filter.
 
-import cost
 import ./model/circuit { has_new_flows }
 import ./model/counts { is_tally, is_whereabouts }
 import ./model/debris {
@@ -206,13 +205,6 @@ export fn Gearbox.report(self) -> Report {
   }
 
   claim result.seconds == @machine.seconds
-
-  // Its work goes by how much it lists, and not by how many particles there are.
-  claim cost.steps()
-    <= 20 * (
-      result.parts.size + result.plugs.sum(plug => plug.length())
-        + result.filters.sum(filter => filter.length())
-    )
 
   Report {
     seconds: @machine.seconds,

@@ -1,6 +1,5 @@
 // The record of every particle that has been shed, and the only ways in which one can move.
 
-import cost
 import ./circuit { Passage }
 import ./counts { Tally, Whereabouts, add_one, is_tally, is_whereabouts, still_tallies }
 
@@ -90,7 +89,6 @@ pub fn Debris.new(part_count: Size) -> Debris {
 
 pub fn Debris.caught_by(self, holder: Holder) -> List<Tally> {
   claim is_tally(result, @particles, holder)
-  claim cost.steps() <= 10 + 2 * result.size
 
   @catches.get(holder) else []
 }

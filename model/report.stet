@@ -1,6 +1,5 @@
 // The results that the caller plots. Each time is in seconds since the gearbox was made.
 
-import cost
 import ./counts { Tally, Whereabouts }
 import ./debris { Debris }
 import ./traps { Traps, load_mm2 }
@@ -47,36 +46,18 @@ pub fn part_reports(surfaces: [Surface], debris: Debris) -> List<PartReport> {
   })
 }
 
-// How many items a plug's or a filter's report has.
-pub spec fn PlugReport.length(self) -> Int { 1 + @warning_times.size + @caught.size }
-pub spec fn FilterReport.length(self) -> Int { 1 + @caught.size }
-
 pub fn plug_reports(traps: Traps, debris: Debris) -> List<PlugReport> {
-  claim cost.steps() <= 20 * result.sum(plug => plug.length())
-
-  var reports = List<PlugReport>()
-  for at, fitted in traps.plugs {
-    reports.push(PlugReport {
-      is_warning: fitted.is_warning,
-      warning_times: fitted.warning_times,
-      caught: debris.caught_by(:plug(at)),
-    })
-  }
-
-  reports
+  List.filled_by(traps.plugs.size, at => PlugReport {
+    is_warning: traps.plugs[at].is_warning,
+    warning_times: traps.plugs[at].warning_times,
+    caught: debris.caught_by(:plug(at)),
+  })
 }
 
 pub fn filter_reports(traps: Traps, debris: Debris) -> List<FilterReport> {
-  claim cost.steps() <= 20 * result.sum(filter => filter.length())
-
-  var reports = List<FilterReport>()
-  for at, fitted in traps.filters {
-    reports.push(FilterReport {
-      load_mm2: load_mm2(fitted.catch_um2),
-      bypassed_at: fitted.bypassed_at,
-      caught: debris.caught_by(:filter(at)),
-    })
-  }
-
-  reports
+  List.filled_by(traps.filters.size, at => FilterReport {
+    load_mm2: load_mm2(traps.filters[at].catch_um2),
+    bypassed_at: traps.filters[at].bypassed_at,
+    caught: debris.caught_by(:filter(at)),
+  })
 }

@@ -101,8 +101,8 @@ static void test_runaway_wear_stops_at_a_million_particles(void) {
   flakes_drop_Gearbox(&gearbox);
 }
 
-// A program that plots a gearbox's life takes a report after each flight. The reports take a few
-// hundredths of the flying's time, so this doesn't depend on the machine.
+// A program that plots a gearbox's life takes a report after each flight. Both times are the
+// processor's, so this doesn't depend on the machine's speed or load.
 static void test_a_report_after_each_flight_costs_less_than_the_flying(void) {
   flakes_Gearbox gearbox = made(1000000);
   clock_t flying = 0, reporting = 0;
@@ -120,10 +120,36 @@ static void test_a_report_after_each_flight_costs_less_than_the_flying(void) {
   flakes_drop_Gearbox(&gearbox);
 }
 
+// The time of the quickest of several batches, which leaves out the machine's own pauses.
+static clock_t time_of_reports(int64_t particles) {
+  flakes_Gearbox gearbox = made(particles);
+  assert(fails_with(fly(&gearbox, INT64_MAX, 2), flakes_Fault_too_many_particles));
+  clock_t least = 0;
+  for (int batch = 0; batch < 5; batch++) {
+    clock_t start = clock();
+    for (int i = 0; i < 200; i++) {
+      flakes_Report report = flakes_Gearbox_report(&gearbox);
+      flakes_drop_Report(&report);
+    }
+    clock_t taken = clock() - start;
+    if (batch == 0 || taken < least) least = taken;
+  }
+
+  flakes_drop_Gearbox(&gearbox);
+  return least;
+}
+
+// One pass over the particles would make this thousands of times slower. The hundredth of a second
+// allows for a coarse clock.
+static void test_a_report_takes_no_longer_with_more_particles(void) {
+  assert(time_of_reports(1000000) <= 10 * time_of_reports(100) + CLOCKS_PER_SEC / 100);
+}
+
 int main(void) {
   test_a_report_outlives_its_gearbox();
   test_servicing_drains_the_flakes();
   test_bad_input_comes_back_as_a_problem();
   test_runaway_wear_stops_at_a_million_particles();
   test_a_report_after_each_flight_costs_less_than_the_flying();
+  test_a_report_takes_no_longer_with_more_particles();
 }
