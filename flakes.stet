@@ -4,7 +4,8 @@
 import ./model/circuit { has_new_flows }
 import ./model/counts { is_tally, is_whereabouts }
 import ./model/debris {
-  Particle, catch_um, catch_um2, drains_catch, drains_oil, keeps_particles, stays_within,
+  Particle, catch_um, catch_um2, drains_catch, drains_oil, holds_flake, keeps_particles,
+  stays_within,
 }
 import ./model/design { Design, Leg }
 import ./model/machine { Machine, keeps_waits, stands_still }
@@ -174,7 +175,13 @@ export fn Gearbox.report(self) -> Report {
   claim result.plugs.size == @machine.traps.plugs.size
   claim every at, fitted in @machine.traps.plugs {
     result.plugs[at].is_warning
-      == (catch_um(@particles(), at) * fitted.plug.reach_percent >= fitted.plug.gap_um * 100)
+      == (holds_flake(@particles(), at, fitted.plug.gap_um)
+        or catch_um(@particles(), at) * fitted.plug.reach_percent >= fitted.plug.gap_um * 100)
+  }
+
+  // **No false warning.** A catch that's too short for the gap, even laid end to end, never warns.
+  claim every at, fitted in @machine.traps.plugs {
+    if catch_um(@particles(), at) < fitted.plug.gap_um { not result.plugs[at].is_warning }
   }
 
   // **A true catch.** Each plug has its own catch, sorted by size and source, and its own times.

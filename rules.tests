@@ -129,6 +129,34 @@ test "the warning times are just when the reported catch grew enough" (steps: Li
   }
 }
 
+// The busy design's steel flakes are 100 and 200 µm, so these gaps are below, at and above each.
+type Gap = Int where 99 <= it <= 101 or 199 <= it <= 201 or it == 400
+type Reach = Int where 1 <= it <= 100
+
+test "a plug warns just while one flake on it, or their chain, spans its gap" (
+  fittings: [(Gap, Reach); 3],
+  steps: Life,
+  seed: u64,
+) {
+  var design = busy_design()
+  for at, edit plug in design.plugs { (plug.gap_um, plug.reach_percent) = fittings[at] }
+
+  var gearbox = Gearbox.new(design, seed), was_bridged = [false; 3]
+  var times = List.filled_by(3, _ => List<Int>())
+  for step in second_by_second(steps) {
+    perform(edit gearbox, step)
+    report = gearbox.report()
+    for at, plug in report.plugs {
+      (gap_um, reach_percent) = fittings[at]
+      chain_um = plug.caught.sum(row => row.size_um * row.count) * reach_percent / 100
+      is_bridged = plug.caught.any(row => row.size_um >= gap_um) or chain_um >= gap_um
+      if is_bridged and not was_bridged[at] { times[at].push(report.seconds) }
+      was_bridged[at] = is_bridged
+      expect plug.is_warning == is_bridged and plug.warning_times == times[at]
+    }
+  }
+}
+
 test "a filter's load is the area of its reported catch, and it's bypassed once that fills it" (
   steps: Life,
   seed: u64,

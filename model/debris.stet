@@ -68,6 +68,13 @@ pub spec fn catch_um(particles: [Particle], plug: Int) -> Int {
   })
 }
 
+// Whether any one particle on a plug is at least this large.
+pub spec fn holds_flake(particles: [Particle], plug: Int, least_um: Int) -> Bool {
+  particles.any(
+    particle => particle.state is :caught(:plug(at)) and at == plug and particle.size_um >= least_um
+  )
+}
+
 // The sum of the squares of the sizes of the particles in a filter.
 pub spec fn catch_um2(particles: [Particle], filter: Int) -> Int {
   particles.sum(particle => if particle.state is :caught(:filter(at)) and at == filter {
