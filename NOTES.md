@@ -6,9 +6,6 @@
   earliest warning that the catch allows. The team should set it from a bench test, since it
   changes the answer: the demo's pump-inlet plug misses the mast bearing in all three trials at 30,
   and in none at 100.
-- **Should one flake that's wider than the gap warn by itself?** Here it counts for its
-  `reach_percent` like any other, so a 2,000 µm flake on a 1,500 µm gap gives no warning at 60. The
-  alternative is to count the largest flake in full, which would give earlier warnings.
 - **What does an oil change take out?** Here, only the suspended particles. Sludge stays where it
   settled, and plugs and filters keep their catch until they're serviced themselves. So a change
   after the gearbox has stood takes out almost nothing. The alternative is to drain some sludge too.
@@ -22,7 +19,10 @@
 1. Every particle has one source, and is always suspended, settled, caught or drained. None is lost
    or counted twice.
 2. Particles travel only along passages with flowing oil.
-3. A plug warns only when its catch can bridge its gap, as defined above, and then it does warn.
+3. A plug warns when one flake on it spans its gap or its chain of flakes does, and at no other
+   time. One flake spans it if it's at least as large as the gap, whatever the `reach_percent`. The
+   chain does if the sum of the sizes, times `reach_percent`, is at least the gap. Only what's on
+   that plug now counts, and never what's elsewhere or was wiped off.
 4. Changing the oil never repairs damage, and neither does anything else.
 5. A reported catch is just what that plug or filter holds, sorted by size and then by source. A
    filter's load is the area of its catch.
@@ -43,4 +43,5 @@
 - A part that has failed goes on wearing and shedding.
 - In one passage, a particle meets the plugs before the filters, each in the design's order.
 - A plug or a filter never lets go of a particle until it's serviced. A plug never fills up.
-- Cleaning a plug ends its warning and keeps its earlier warning times.
+- A warning gets one time, the second in which it begins, whether one flake or the chain begins it.
+  Cleaning the plug ends the warning and keeps its earlier warning times.

@@ -84,8 +84,8 @@ Plugs compete for the same flakes, so compare places in separate gearboxes, over
 - **Oil.** Each zone is well mixed. A particle either leaves with the flow or sinks at its Stokes
   speed, and flowing oil may lift it again.
 - **Dents.** A particle that enters a zone may dent the other parts there, which adds to their damage.
-- **Plugs** catch only magnetic flakes. One warns while the sum of the sizes on it, times its
-  `reach_percent`, is at least its gap.
+- **Plugs** catch only magnetic flakes. One warns while a flake on it is at least as large as its
+  gap, or while the sum of the sizes on it, times its `reach_percent`, is at least its gap.
 - **Filters** catch any metal until they're full, and are then bypassed.
 - **Time** goes in whole seconds, and a particle moves at most once in each. So a zone holds a
   particle up to a second longer than its flow alone would.
@@ -106,9 +106,10 @@ unproved.
   it was, or from its part's zone if it's new. The chain has at most one passage for each second
   that the pump ran, and a newly caught particle's chain ends with its plug's or filter's passage.
   Flying drains nothing, and lets go of nothing that's caught.
-- **No false or missed warning.** A report says that a plug is warning exactly when the sizes of the
-  particles on it, times its `reach_percent`, add up to its gap or more. They're all from magnetic
-  parts.
+- **No false or missed warning.** A report says that a plug is warning exactly when one particle on
+  it is at least as large as its gap, or the sizes of the particles on it, times its
+  `reach_percent`, add up to its gap or more. They're all from magnetic parts. A catch that's too
+  short for the gap, even laid end to end, never warns.
 - **No repair.** No call lowers a part's damage, and an oil change leaves parts, plugs and filters
   as they were.
 - **A true report.** Each plug and filter is listed with its own catch, sorted by size and source,

@@ -88,6 +88,9 @@ spec fn same_catches(before: [Particle], after: [Particle]) -> Bool {
   every at: Int {
     catch_um(after, at) == catch_um(before, at) and catch_um2(after, at) == catch_um2(before, at)
   }
+    and every at: Int, least_um: Int {
+      holds_flake(after, at, least_um) == holds_flake(before, at, least_um)
+    }
 }
 
 pub fn Debris.new(part_count: Size) -> Debris {

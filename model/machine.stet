@@ -4,7 +4,8 @@ import random { Rng }
 import ./circuit { Circuit, is_outlet }
 import ./curve { value_at }
 import ./debris {
-  Debris, Holder, Particle, catch_um, catch_um2, changes_only, keeps_particles, stays_within,
+  Debris, Holder, Particle, catch_um, catch_um2, changes_only, holds_flake, keeps_particles,
+  stays_within,
 }
 import ./design { Design, Leg }
 import ./drift { Current, Drift, Oil, adds_wait, currents, keeps_sludge }
@@ -40,6 +41,11 @@ pub type Machine {
   claim @debris.whereabouts.size == @surfaces.size
   // **No false or missed warning.** The total that a plug goes by is that of the particles on it.
   claim every at, fitted in @traps.plugs { fitted.catch_um == catch_um(@debris.particles, at) }
+  // **No false or missed warning.** It goes by a flake that spans its gap just when one is on it.
+  claim every at, fitted in @traps.plugs {
+    (fitted.largest_um >= fitted.plug.gap_um)
+      == holds_flake(@debris.particles, at, fitted.plug.gap_um)
+  }
   // **A true catch.** The load that a filter goes by is that of the particles in it.
   claim every at, fitted in @traps.filters { fitted.catch_um2 == catch_um2(@debris.particles, at) }
   // A particle waits for one move at a time, and there's no wait for one that's yet to be shed.

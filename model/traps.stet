@@ -11,8 +11,8 @@ pub data Plug {
   // x is a magnetic particle's size in µm, and y its chance of being caught each time it passes.
   capture: List<Point>,
   gap_um: Int,
-  // How much of each caught flake's size counts toward bridging the gap. At 100 they lie end to
-  // end.
+  // The plug warns while one flake on it is at least gap_um, whatever this is, or while this
+  // percentage of the sum of the sizes on it is at least gap_um. At 100 the flakes lie end to end.
   reach_percent: Int,
 }
 
@@ -41,15 +41,19 @@ pub type FittedPlug {
   pub readonly plug: Plug,
   // The sum of the sizes of the particles on it. A plug never fills up, so an Int could overflow.
   pub readonly catch_um: i128 = 0,
+  // The size of the largest particle on it, or 0 if it's clean.
+  pub readonly largest_um: Size = 0,
   pub readonly is_warning: Bool = false,
   pub readonly warning_times: List<Int> = [],
 }
-  claim @plug.gap_um > 0
+  claim @plug.gap_um > 0 and @plug.reach_percent <= 100
+  claim @largest_um <= @catch_um
   // **No false or missed warning.**
-  claim @is_warning == (@catch_um * @plug.reach_percent >= @plug.gap_um * 100)
+  claim @is_warning
+    == (@largest_um >= @plug.gap_um or @catch_um * @plug.reach_percent >= @plug.gap_um * 100)
 
 fn FittedPlug.new(plug: Plug) -> FittedPlug {
-  require plug.gap_um > 0
+  require plug.gap_um > 0 and plug.reach_percent <= 100
 
   FittedPlug { plug }
 }
@@ -60,12 +64,13 @@ fn FittedPlug.hold(edit self, size_um: Size, now: Int) {
     == if @is_warning and not old @is_warning { earlier + [now] } else { earlier }
 
   @catch_um += size_um
-  is_bridged = @catch_um * @plug.reach_percent >= @plug.gap_um * 100
+  @largest_um = max(@largest_um, size_um)
+  is_bridged = @largest_um >= @plug.gap_um or @catch_um * @plug.reach_percent >= @plug.gap_um * 100
   if is_bridged and not @is_warning { @warning_times.push(now) }
   @is_warning = is_bridged
 }
 
-fn FittedPlug.clean(edit self) { (@catch_um, @is_warning) = (0, false) }
+fn FittedPlug.clean(edit self) { (@catch_um, @largest_um, @is_warning) = (0, 0, false) }
 
 pub type FittedFilter {
   pub readonly filter: Filter,

@@ -6,22 +6,28 @@ test "a plug goes on warning with a hundred million of the largest flakes on it"
   expect fitted.is_warning and fitted.warning_times == [1]
 }
 
+test "a chain goes on warning with a hundred million flakes that just miss the largest gap" {
+  var fitted = FittedPlug.new(Plug { ..sure_plug(0), gap_um: 1_000_000_000 })
+  for now in 1..=100_000_000 { fitted.hold(999_999_999, now) }
+  expect fitted.is_warning and fitted.warning_times == [2]
+}
+
 type Gap = Int where 1 <= it <= 1_000_000_000
 type Reach = Int where 1 <= it <= 100
 
-// A Size goes up to 2^56, so each of these stands for many flakes, and together they can be more
-// than an Int holds.
+// A Size goes up to 2^56, so a few hundred of these flakes add up to more than an Int holds.
 test "however large its catch grows, a plug warns from the moment that it's bridged" (
   gap_um: Gap,
   reach_percent: Reach,
-  heaps_um: List<Size>,
+  sizes_um: List<Size>,
 ) {
   var fitted = FittedPlug.new(Plug { ..sure_plug(0), gap_um, reach_percent })
   var total_um = i128(0), times = List<Int>()
-  for now, heap_um in heaps_um + List.filled(200, Size(1 << 56)) {
-    fitted.hold(heap_um, now)
-    total_um += heap_um
-    if times.is_empty() and total_um * reach_percent / 100 >= gap_um { times.push(now) }
+  for now, size_um in sizes_um + List.filled(200, Size(1 << 56)) {
+    fitted.hold(size_um, now)
+    total_um += size_um
+    is_bridged = size_um >= gap_um or total_um * reach_percent / 100 >= gap_um
+    if times.is_empty() and is_bridged { times.push(now) }
     expect fitted.warning_times == times and fitted.is_warning == not times.is_empty()
   }
 }
