@@ -4,7 +4,9 @@ import ./flakes { Gearbox }
 import ./model/counts { Tally }
 import ./model/design { Design }
 import ./model/report { PlugReport }
-import ./model/samples { flat, idle, pipe, ring, sample_gear, starved, sure_plug, swept_zone }
+import ./model/samples {
+  flat, idle, pipe, ring, sample_gear, starved, sure_filter, sure_plug, swept_zone,
+}
 import ./model/traps { Plug }
 import ./model/wear { FlakeSize, Part, flake_area_mm2 }
 
@@ -70,4 +72,80 @@ test "one flake that's wider than the gap warns, from the second that it's caugh
   gearbox.change_oil()
   expect gearbox.report().plugs[0] is PlugReport { is_warning: true, caught: [_, _], .. }
   expect gearbox.report().plugs[0].warning_times == [caught_at]
+}
+
+// Catches the flakes in order, as (size in µm, count), and says whether the plug warns after each.
+fn warnings_after(reach_percent: Int, batches: List<(Int, Int)>) -> List<Bool> {
+  parts = batches.map(((size_um, count)) => shedder(size_um, count))
+  var gearbox = loaded(bench([plug(1500, reach_percent)], parts)), warnings = List<Bool>()
+  for part, (_, count) in batches {
+    _ = gearbox.flush(part)
+    report = gearbox.report()
+    expect report.parts[part].shed.on_plugs == count
+    warnings.push(report.plugs[0].is_warning)
+  }
+
+  warnings
+}
+
+test "a flake just as large as the gap warns by itself, and a smaller one needs a chain" {
+  expect warnings_after(60, [(1500, 1)]) == [true]
+  expect warnings_after(60, [(1499, 1), (1499, 1)]) == [false, true]
+}
+
+test "the largest flake of a chain counts for no more than its reach" {
+  expect warnings_after(60, [(1400, 1), (1000, 1), (100, 1)]) == [false, false, true]
+}
+
+test "at the least reach, one flake still spans the gap, and smaller ones take a long chain" {
+  expect warnings_after(1, [(1500, 1), (50, 1)]) == [true, true]
+  expect warnings_after(1, [(1499, 100), (1499, 1)]) == [false, true]
+}
+
+test "a flake that was wiped off no longer counts" {
+  var gearbox = loaded(bench([plug()], [2000, 2000, 400, 2000].map(size_um => shedder(size_um))))
+  first = gearbox.flush(0)
+  _ = gearbox.flush(1)
+  gearbox.clean_plug(0)
+  expect not gearbox.report().plugs[0].is_warning
+
+  _ = gearbox.flush(2)
+  expect gearbox.report().plugs[0] == PlugReport {
+    is_warning: false,
+    warning_times: [first],
+    caught: [Tally { size_um: 400, source: 2, count: 1 }],
+  }
+
+  second = gearbox.flush(3)
+  expect gearbox.report().plugs[0].is_warning
+  expect gearbox.report().plugs[0].warning_times == [first, second]
+}
+
+test "a flake on one plug doesn't span another's gap" {
+  // Passages 2 and 4 are the two parts' drains.
+  plugs = [Plug { ..plug(2500), passage: 2 }, Plug { ..plug(), passage: 4 }]
+  var gearbox = loaded(bench(plugs, [shedder(2000), shedder(400)]))
+  for part in 0..2 { _ = gearbox.flush(part) }
+  expect gearbox.report().plugs == [
+    silent([Tally { size_um: 2000, source: 0, count: 1 }]),
+    silent([Tally { size_um: 400, source: 1, count: 1 }]),
+  ]
+}
+
+test "a large flake in the filter, or one of bronze that went by, gives no warning" {
+  // One filter is in the steel part's drain, and the other is just behind the plug.
+  parts = [shedder(2000), Part { ..shedder(2000), is_magnetic: false }]
+  var gearbox =
+    loaded(Design { ..bench([plug()], parts), filters: [sure_filter(2), sure_filter(0)] })
+  for part in 0..2 { _ = gearbox.flush(part) }
+  report = gearbox.report()
+  for at in 0..2 {
+    expect report.filters[at].caught == [Tally { size_um: 2000, source: at, count: 1 }]
+  }
+
+  expect report.plugs == [silent([])]
+}
+
+fn silent(caught: List<Tally>) -> PlugReport {
+  PlugReport { is_warning: false, warning_times: [], caught }
 }
