@@ -1,19 +1,7 @@
 # Notes
 
 ## Open questions
-- **When can a catch bridge a gap?** SPEC.md doesn't say. Here the caught flakes lie in a chain, and
-  each adds the plug's `reach_percent` of its size. At 100 they lie end to end, which gives the
-  earliest warning that the catch allows. The team should set it from a bench test, since it
-  changes the answer: the demo's pump-inlet plug misses the mast bearing in all three trials at 30,
-  and in none at 100.
-- **What does an oil change take out?** Here, only the suspended particles. Sludge stays where it
-  settled, and plugs and filters keep their catch until they're serviced themselves. So a change
-  after the gearbox has stood takes out almost nothing. The alternative is to drain some sludge too.
-- **What is a particle that was wiped off a plug, or thrown away with a filter?** SPEC.md has four
-  states, so it counts as drained.
-- **Should a flow that can't come back be refused?** Here each zone need only balance to within 1%.
-  So a zone that recirculates 40 L/min can drain 0.3 L/min with no feed, and a plug in that drain
-  catches flakes. The alternative is to refuse any flowing passage that isn't part of a loop.
+None.
 
 ## Rules that always hold
 1. Every particle has one source, and is always suspended, settled, caught or drained. None is lost
@@ -31,7 +19,13 @@
    time, and changes no part.
 
 ## Other rules
-- A zone's flows in and out must agree to within 1%, in the design and in `set_flows`.
+- Flakes smaller than the gap bridge it as a chain, in which even the largest counts only for the
+  plug's `reach_percent` of its size. The team sets that from a bench test.
+- An oil change drains only the suspended particles. Sludge stays where it settled, and plugs and
+  filters keep their catch until they're serviced themselves.
+- What's wiped off a plug, or thrown away with a filter, counts as drained.
+- A zone's flows in and out need only agree to within 1%, in the design and in `set_flows`, since
+  measured flows are rounded. A flowing passage that's part of no loop is still accepted.
 - The caller's measurements may be at most 1e9, and a load exponent at most 20, so that nothing
   overflows. A part can't be less dense than the oil.
 - A call that's refused for bad input changes nothing.
