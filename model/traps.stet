@@ -11,8 +11,9 @@ pub data Plug {
   // x is a magnetic particle's size in µm, and y its chance of being caught each time it passes.
   capture: List<Point>,
   gap_um: Int,
-  // The plug warns while one flake on it is at least gap_um, whatever this is, or while this
-  // percentage of the sum of the sizes on it is at least gap_um. At 100 the flakes lie end to end.
+  // How much of each caught flake's size counts toward a chain across the gap. At 100 they lie end
+  // to end. The plug warns while that chain is at least gap_um, or while one flake on it is at
+  // least gap_um by itself, whatever the reach_percent.
   reach_percent: Int,
 }
 
