@@ -17,6 +17,11 @@ None.
 6. The same design, seed and flying give the same results, however the flying is split into calls.
 7. A service drains what's in that one plug, filter or fill of oil, and nothing else. It takes no
    time, and changes no part.
+8. Each trial of a study gives exactly what flying and servicing that gearbox by hand would,
+   whatever else is in the study.
+9. Every trial is counted once, under one outcome, and each summary follows from its own trials
+   alone.
+10. A warning at or after the first failure never counts as notice.
 
 ## Other rules
 - Flakes smaller than the gap bridge it as a chain, in which even the largest counts only for the
@@ -39,3 +44,31 @@ None.
 - A plug or a filter never lets go of a particle until it's serviced. A plug never fills up.
 - A warning gets one time, the second in which it begins, whether one flake or the chain begins it.
   Cleaning the plug ends the warning and keeps its earlier warning times.
+
+## Studies
+- There's one trial for each layout, pit and seed, and the records come in that order. The design's
+  own plugs are ignored, even bad ones. A pit replaces one part's initial damage, and the other
+  parts keep theirs.
+- After flight n, each service whose interval divides n is done, to all plugs or all filters. An
+  interval of 0 means never.
+- A trial ends with the flight in which any part has failed, with the last flight, or when the
+  particle limit stops it, which doesn't stop the study. A part that starts out failed has failed at
+  0 s, and the first flight is still flown.
+- A record has the first failure and the first warning, even one that follows the failure. Ties go
+  to the earlier part or plug. The warning has its plug's catch as that flight ends or is stopped,
+  before any service.
+- If a part failed, the notice is the failure's time less the warning's, or 0 if no warning came
+  earlier. The trial is then timely (at least the notice needed), late (above 0) or missed, even if
+  the particle limit stopped it. Otherwise it's cut short if the limit did, or else warned only or
+  quiet.
+- A summary's least, 10th percentile, median and greatest notice cover just the trials with a
+  failure, misses included. Of n notices in rising order, percentile p is number n × p / 100,
+  rounded up, counting from 1.
+- Layouts are ranked over all pits: most timely trials, then fewest missed, fewest plugs, and the
+  order given.
+- Before anything is flown, a study is refused if any trial's gearbox or flight would be. So a bad
+  `initial_mm2` in the design passes only if every pit replaces it. It's also refused for no
+  layouts, pits or seeds, seeds past the largest, over a million trials, a pit on no part, a flight
+  of no seconds, a negative interval, and most flights or needed notice below 1. The refusal names
+  the layout and plug, or the pit, at fault.
+- A study is no slower than the same trials by hand, and keeps no finished trial's particles.
