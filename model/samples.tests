@@ -68,3 +68,19 @@ pub fn sure_plug(passage: Int) -> Plug {
 pub fn sure_filter(passage: Int) -> Filter {
   Filter { passage, capture: flat(1.0), capacity_mm2: 1000.0 }
 }
+
+// One gear that fails at 1,000 s, in oil so fast that a flake reaches passage 0 in the second that
+// it's shed. That's at 80, 159, 237, 316 and 394 s, and so on, whatever the seed.
+pub fn rig() -> Design {
+  flakes: List<FlakeSize> = [FlakeSize { size_um: 1000, share: 1.0 }]
+  Design {
+    ..ring(),
+    zones: [swept_zone()],
+    passages: [pipe(0, 0, 1.0e6)],
+    parts: [Part { ..sample_gear(), failure_mm2: 9.995, flakes }],
+    max_particles: 1000,
+  }
+}
+
+// It catches all of the rig's flakes, and warns at the third.
+pub fn plug_a() -> Plug { Plug { ..sure_plug(0), gap_um: 1500, reach_percent: 60 } }

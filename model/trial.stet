@@ -1,0 +1,102 @@
+// One trial of a study: a new gearbox repeats a flight, with its services, until a part fails.
+
+import ./counts { Tally }
+import ./design { Leg }
+import ./machine { Machine }
+
+// After flight n, each service whose interval divides n is done, to all plugs or all filters. An
+// interval of 0 means never.
+pub data Schedule {
+  flight: List<Leg>,
+  max_flights: Int,
+  flights_per_oil_change: Int = 0,
+  flights_per_plug_cleaning: Int = 0,
+  flights_per_new_filter: Int = 0,
+}
+
+pub data Failure { seconds: Int, part: Int }
+
+pub data Warning {
+  seconds: Int,
+  // Its position in the layout.
+  plug: Int,
+  // What was on that plug when the flight ended or was stopped, before any service. It's sorted
+  // from the smallest size up, and then by source.
+  caught: List<Tally>,
+}
+
+// If a part failed, a trial is timely (with at least the notice needed), late (with less) or missed
+// (with none). Otherwise it's cut short if max_particles stopped it, or else warned only or quiet.
+pub type Outcome = timely | late | missed | cut_short | warned_only | quiet
+
+// What had happened by the end of a trial.
+pub data Events { failure: Failure? = none, warning: Warning? = none, is_stopped: Bool = false }
+
+pub fn Schedule.fly(self, edit machine: Machine) -> Events {
+  var events = Events {}
+  for flight in 1..=@max_flights {
+    {
+      for leg in @flight { machine.fly_leg(leg) }
+    } catch _ {
+      events.is_stopped = true  // Only max_particles can stop a leg.
+    }
+
+    if events.warning is none { events.warning = first_warning(machine) }
+    events.failure = first_failure(machine)
+    if events.failure is not none or events.is_stopped or flight == @max_flights { break }
+    @service(edit machine, flight)
+  }
+
+  events
+}
+
+fn Schedule.service(self, edit machine: Machine, flight: Int) {
+  if is_due(@flights_per_oil_change, flight) { machine.change_oil() }
+  if is_due(@flights_per_plug_cleaning, flight) {
+    for plug in 0..machine.traps.plugs.size { machine.empty(:plug(plug)) }
+  }
+
+  if is_due(@flights_per_new_filter, flight) {
+    for filter in 0..machine.traps.filters.size { machine.empty(:filter(filter)) }
+  }
+}
+
+fn is_due(interval: Int, flight: Int) -> Bool { interval > 0 and flight % interval == 0 }
+
+// A dented part can fail before the pitted one does.
+fn first_failure(machine: Machine) -> Failure? {
+  var first: Failure? = none
+  for part, surface in machine.surfaces {
+    seconds = surface.failed_at else continue
+    if first is some(earlier) and earlier.seconds <= seconds { continue }
+    first = Failure { seconds, part }
+  }
+
+  first
+}
+
+fn first_warning(machine: Machine) -> Warning? {
+  var first: Warning? = none
+  for plug, fitted in machine.traps.plugs {
+    seconds = fitted.warning_times.first() else continue
+    if first is some(earlier) and earlier.seconds <= seconds { continue }
+    first = Warning { seconds, plug, caught: machine.debris.caught_by(:plug(plug)) }
+  }
+
+  first
+}
+
+pub fn Events.notice_seconds(self) -> Int? {
+  failure = try @failure
+  warning = @warning else return 0
+  max(failure.seconds - warning.seconds, 0)
+}
+
+pub fn Events.outcome(self, needed_notice_seconds: Int) -> Outcome {
+  match @notice_seconds() {
+    some(0) => :missed
+    some(notice) => if notice >= needed_notice_seconds { :timely } else { :late }
+    none if @is_stopped => :cut_short
+    none => if @warning is none { :quiet } else { :warned_only }
+  }
+}

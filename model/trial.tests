@@ -1,0 +1,100 @@
+import ./design { Design }
+import ./samples { cruise, flat, pipe, plug_a, rig, sure_filter }
+import ./traps { Filter, Plug }
+import ./wear { Part }
+
+fn usual() -> Schedule { Schedule { flight: [cruise(100)], max_flights: 20 } }
+fn fitted() -> Design { Design { ..rig(), plugs: [plug_a()] } }
+fn pitted(initial_mm2: F64) -> Part { Part { ..rig().parts[0], initial_mm2 } }
+
+fn events_of(design: Design, schedule: Schedule = usual()) -> Events {
+  var machine = Machine.new(design, 1)
+  schedule.fly(edit machine)
+}
+
+fn warning(seconds: Int, plug: Int, count: Int) -> Warning {
+  Warning { seconds, plug, caught: [Tally { size_um: 1000, source: 0, count }] }
+}
+
+test "a trial ends with the flight in which a part fails" {
+  var machine = Machine.new(fitted(), 1)
+  events = Schedule { ..usual(), flight: [cruise(100), cruise(0), cruise(200)] }.fly(edit machine)
+  expect events.failure == Failure { seconds: 1000, part: 0 } and machine.seconds == 1200
+}
+
+test "the first failure is the earliest, and a tie goes to the earlier part" {
+  parts: List<Part> = [pitted(9.6), pitted(9.7), pitted(9.7)]
+  expect events_of(Design { ..rig(), parts }).failure == Failure { seconds: 30, part: 1 }
+}
+
+test "a part that starts out failed still gets its flight" {
+  design = Design { ..fitted(), parts: [pitted(10.0)] }
+  events = events_of(design, Schedule { ..usual(), flight: [cruise(300)] })
+  expect events == Events { failure: Failure { seconds: 0, part: 0 }, warning: warning(237, 0, 3) }
+}
+
+test "the first warning is the earliest, and a tie goes to the earlier plug" {
+  // Each gear has a loop and a plug of its own, and they shed in the same seconds.
+  var design = Design { ..rig(), zones: [], passages: [], parts: [] }
+  for zone, gap_um in [1500, 1000, 1000] {
+    design.zones.extend(rig().zones)
+    design.passages.push(pipe(zone, zone, 1.0e6))
+    design.parts.push(Part { ..pitted(0.0), zone })
+    design.plugs.push(Plug { ..plug_a(), passage: zone, gap_um })
+  }
+
+  expect events_of(design, Schedule { ..usual(), flight: [cruise(400)] }).warning
+    == Warning { seconds: 80, plug: 1, caught: [Tally { size_um: 1000, source: 1, count: 5 }] }
+}
+
+test "a stopped flight still gives its warning, with the catch at the stop" {
+  schedule = Schedule { ..usual(), flight: [cruise(900)], flights_per_plug_cleaning: 1 }
+  expect events_of(Design { ..fitted(), max_particles: 4 }, schedule)
+    == Events { warning: warning(237, 0, 4), is_stopped: true }
+}
+
+test "a cleaning wipes every plug" {
+  design = Design { ..rig(), plugs: [Plug { ..plug_a(), capture: flat(0.0) }, plug_a()] }
+  schedule = Schedule { ..usual(), flights_per_plug_cleaning: 2 }
+  expect events_of(design, schedule).warning == warning(394, 1, 3)
+}
+
+test "each service is done after just the flights that its interval divides" {
+  // Nothing catches a flake without the filters, and one flake fills each of them.
+  filter = Filter { ..sure_filter(0), capacity_mm2: 0.5 }
+  (filters, schedule, drained) = each(
+    (0, Schedule { ..usual(), flights_per_oil_change: 4 }, 10),
+    (0, Schedule { ..usual(), flights_per_oil_change: 7 }, 8),
+    (2, Schedule { ..usual(), flights_per_new_filter: 4 }, 4),
+    (2, Schedule { ..usual(), flights_per_new_filter: 7 }, 2),
+    (2, usual(), 0),
+  )
+
+  var machine = Machine.new(Design { ..rig(), filters: List.filled(filters, filter) }, 1)
+  _ = schedule.fly(edit machine)
+  expect machine.debris.whereabouts[0].drained == drained
+}
+
+fn judged(failed_at: Int?, warned_at: Int?, is_stopped: Bool) -> (Outcome, Int?) {
+  events = Events {
+    failure: failed_at.map(seconds => Failure { seconds, part: 0 }),
+    warning: warned_at.map(seconds => warning(seconds, 0, 1)),
+    is_stopped,
+  }
+
+  (events.outcome(600), events.notice_seconds())
+}
+
+test judged {
+  1000, 400, false  => (:timely, 600)
+  1000, 400, true   => (:timely, 600)
+  1000, 401, false  => (:late, 599)
+  1000, 999, true   => (:late, 1)
+  1000, 1000, false => (:missed, 0)
+  1000, 1001, false => (:missed, 0)
+  1000, none, true  => (:missed, 0)
+  none, 400, true   => (:cut_short, none)
+  none, none, true  => (:cut_short, none)
+  none, 400, false  => (:warned_only, none)
+  none, none, false => (:quiet, none)
+}
