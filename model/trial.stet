@@ -100,3 +100,17 @@ pub fn Events.outcome(self, needed_notice_seconds: Int) -> Outcome {
     none => if @warning is none { :quiet } else { :warned_only }
   }
 }
+
+// A trial's record. The layout and the pit are positions in the study's lists.
+pub data Trial {
+  layout: Int,
+  pit: Int,
+  seed: u64,
+  outcome: Outcome,
+  // The first failure. A tie goes to the earlier part.
+  failure: Failure?,
+  // The first warning, even if it follows the failure. A tie goes to the earlier plug.
+  warning: Warning?,
+  // If a part failed, the failure's time less the warning's, or 0 if no warning came earlier.
+  notice_seconds: Int?,
+}

@@ -1,0 +1,61 @@
+// What the trials of a study add up to.
+
+import ./trial { Trial }
+
+// In seconds. Of n notices in rising order, percentile p is number n × p / 100, rounded up,
+// counting from 1.
+pub data Notices { least: Int, tenth_percentile: Int, median: Int, greatest: Int }
+
+// How the trials of one layout and one pit came out.
+pub data Summary {
+  layout: Int,
+  pit: Int,
+  timely: Int = 0,
+  late: Int = 0,
+  missed: Int = 0,
+  cut_short: Int = 0,
+  warned_only: Int = 0,
+  quiet: Int = 0,
+  // Over just the trials with a failure, misses included, if there are any.
+  notices: Notices? = none,
+}
+
+pub fn summarize(layout: Int, pit: Int, trials: [Trial]) -> Summary {
+  Summary {
+    layout,
+    pit,
+    timely: trials.count(trial => trial.outcome == :timely),
+    late: trials.count(trial => trial.outcome == :late),
+    missed: trials.count(trial => trial.outcome == :missed),
+    cut_short: trials.count(trial => trial.outcome == :cut_short),
+    warned_only: trials.count(trial => trial.outcome == :warned_only),
+    quiet: trials.count(trial => trial.outcome == :quiet),
+    notices: spread(trials.filter_map(trial => trial.notice_seconds)),
+  }
+}
+
+fn spread(take notices: List<Int>) -> Notices? {
+  if notices.is_empty() { return none }
+
+  notices.sort()
+  Notices {
+    least: notices[0],
+    tenth_percentile: percentile(notices, 10),
+    median: percentile(notices, 50),
+    greatest: notices[notices.size - 1],
+  }
+}
+
+fn percentile(rising: [Int], percent: Int) -> Int {
+  rising[(rising.size * percent).ceil_div(100) - 1]
+}
+
+// What a layout is ranked by, over all pits.
+pub data Score { timely: Size, missed: Size, plugs: Size }
+
+// Returns the layouts' positions, best first.
+pub fn rank(scores: [Score]) -> List<Int> {
+  var ranking = List.filled_by(scores.size, at => Int(at))
+  ranking.sort_by(at => (-scores[at].timely, scores[at].missed, scores[at].plugs, at))
+  ranking
+}
