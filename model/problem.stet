@@ -34,6 +34,15 @@ pub table Fault      | subject: Str? | explanation: Str {
   no_such_filter     | "filter"      | "the design has no such filter"
   flow_count         | none          | "there must be one flow for each passage"
   too_many_particles | none          | "the gearbox can't wear further without going over max_particles"
+  no_trials          | none          | "a study needs at least one layout, one pit and one seed"
+  seed_range         | none          | "the seeds can't go past the largest, 2^64 - 1"
+  too_many_trials    | none          | "a study can have at most a million trials"
+  pit_part           | "pit"         | "part must be a part"
+  pit_area           | "pit"         | "area_mm2 must be from 0 to 1e9"
+  flight_seconds     | none          | "the flight must last at least a second"
+  max_flights        | none          | "max_flights must be at least 1"
+  service_interval   | none          | "the flights between services can't be negative"
+  needed_notice      | none          | "needed_notice_seconds must be at least 1"
 }
 
 pub data Problem {
@@ -45,6 +54,18 @@ pub data Problem {
 export fn Problem.message(self) -> Text {
   subject = @fault.subject else return @fault.explanation
   "{subject} {@index}: {@fault.explanation}"
+}
+
+// Why a study was refused.
+pub data StudyProblem {
+  problem: Problem,
+  // If a plug is at fault, the position of its layout.
+  layout: Int? = none,
+}
+
+export fn StudyProblem.message(self) -> Text {
+  layout = @layout else return @problem.message()
+  "layout {layout}, {@problem.message()}"
 }
 
 pub fn insist(is_valid: Bool, fault: Fault, index: Int = 0) {

@@ -4,7 +4,9 @@ import ./circuit { Passage, Zone }
 import ./curve { Point }
 import ./design { Design, Leg }
 import ./drift { Oil }
+import ./study { Layout, Pit, Study }
 import ./traps { Filter, Plug }
+import ./trial { Schedule }
 import ./wear { FlakeSize, Part }
 
 pub fn flat(y: F64) -> List<Point> { [Point { x: 0.0, y }] }
@@ -84,3 +86,16 @@ pub fn rig() -> Design {
 
 // It catches all of the rig's flakes, and warns at the third.
 pub fn plug_a() -> Plug { Plug { ..sure_plug(0), gap_um: 1500, reach_percent: 60 } }
+
+// One trial of plug A on the rig, which warns at 237 s and is timely.
+pub fn rig_study() -> Study {
+  Study {
+    design: rig(),
+    layouts: [Layout { plugs: [plug_a()] }],
+    pits: [Pit { part: 0, area_mm2: 0.0 }],
+    first_seed: 7,
+    seed_count: 1,
+    schedule: Schedule { flight: [cruise(100)], max_flights: 20 },
+    needed_notice_seconds: 600,
+  }
+}

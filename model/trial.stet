@@ -3,6 +3,7 @@
 import ./counts { Tally }
 import ./design { Leg }
 import ./machine { Machine }
+import ./problem { insist }
 
 // After flight n, each service whose interval divides n is done, to all plugs or all filters. An
 // interval of 0 means never.
@@ -12,6 +13,15 @@ pub data Schedule {
   flights_per_oil_change: Int = 0,
   flights_per_plug_cleaning: Int = 0,
   flights_per_new_filter: Int = 0,
+}
+
+pub fn Schedule.check(self) {
+  for index, leg in @flight { leg.check(index) }
+  insist(@flight.any(leg => leg.seconds > 0), :flight_seconds)
+  insist(@max_flights >= 1, :max_flights)
+  for interval in [@flights_per_oil_change, @flights_per_plug_cleaning, @flights_per_new_filter] {
+    insist(interval >= 0, :service_interval)
+  }
 }
 
 pub data Failure { seconds: Int, part: Int }
