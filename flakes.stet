@@ -9,8 +9,9 @@ import ./model/debris {
 }
 import ./model/design { Design, Leg }
 import ./model/machine { Machine, keeps_waits, stands_still }
-import ./model/problem { Problem, insist }
+import ./model/problem { Problem, StudyProblem, insist }
 import ./model/report { Report, filter_reports, part_reports, plug_reports }
+import ./model/study { Findings, Study }
 import ./model/times { records_times }
 import ./model/traps { empties, load_mm2 }
 import ./model/travel { journey_goes_on, most_passages, pumped_seconds, went_with_flow }
@@ -227,4 +228,11 @@ export fn Gearbox.particles(self) -> [Particle] {
   claim result == @machine.debris.particles
 
   @machine.debris.particles
+}
+
+// Runs a trial for each layout, pit and seed, each on a new gearbox. A bad study is refused before
+// anything is flown. The findings are the caller's.
+export fn run_study(study: Study) -> Findings fails StudyProblem {
+  study.check()
+  study.run()
 }

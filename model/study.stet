@@ -3,9 +3,11 @@
 import ./circuit { Circuit }
 import ./curve { is_amount }
 import ./design { Design }
+import ./machine { Machine }
 import ./problem { StudyProblem, insist }
+import ./summary { Score, Summary, rank, summarize }
 import ./traps { Plug }
-import ./trial { Schedule }
+import ./trial { Schedule, Trial }
 
 // It may have no plugs.
 pub data Layout { plugs: List<Plug> }
@@ -24,6 +26,16 @@ pub data Study {
   schedule: Schedule,
   // A trial is timely if a plug warns at least this long before the first failure.
   needed_notice_seconds: Int,
+}
+
+pub data Findings {
+  // By layout, then pit, then seed.
+  trials: List<Trial>,
+  // By layout, then pit.
+  summaries: List<Summary>,
+  // The layouts' positions, best first over all pits: most timely trials, then fewest missed,
+  // fewest plugs, and the order given.
+  ranking: List<Int>,
 }
 
 const max_trials = 1_000_000
@@ -70,4 +82,49 @@ fn Study.check_design(self) {
 
   _ = Circuit.new(design.zones, design.passages)
   design.check()
+}
+
+// The study has to have passed its check.
+pub fn Study.run(self) -> Findings {
+  var trials = List<Trial>(), summaries = List<Summary>(), scores = List<Score>()
+  trials.reserve(@layouts.size * @pits.size * @seed_count)
+  for layout in 0..@layouts.size {
+    var score = Score { timely: 0, missed: 0, plugs: @layouts[layout].plugs.size }
+    for pit in 0..@pits.size {
+      design = @design_for(layout, pit)
+      start = trials.size
+      for n in 0..@seed_count {
+        trials.push(@run_trial(design, layout, pit, @first_seed + u64(n)))
+      }
+
+      summary = summarize(layout, pit, trials[start..])
+      score.timely += summary.timely
+      score.missed += summary.missed
+      summaries.push(summary)
+    }
+
+    scores.push(score)
+  }
+
+  Findings { trials, summaries, ranking: rank(scores) }
+}
+
+fn Study.design_for(self, layout: Int, pit: Int) -> Design {
+  var design = Design { ..@design, plugs: @layouts[layout].plugs }
+  design.parts[@pits[pit].part].initial_mm2 = @pits[pit].area_mm2
+  design
+}
+
+fn Study.run_trial(self, design: Design, layout: Int, pit: Int, seed: u64) -> Trial {
+  var machine = Machine.new(design, seed) catch _ { panic("a checked study has valid designs") }
+  events = @schedule.fly(edit machine)
+  Trial {
+    layout,
+    pit,
+    seed,
+    outcome: events.outcome(@needed_notice_seconds),
+    notice_seconds: events.notice_seconds(),
+    failure: events.failure,
+    warning: events.warning,
+  }
 }

@@ -1,0 +1,115 @@
+// Runs whole studies, through the call that C has.
+
+import ./flakes { run_study }
+import ./model/counts { Tally }
+import ./model/design { Design }
+import ./model/problem { Problem, StudyProblem }
+import ./model/samples { flat, plug_a, rig, rig_study }
+import ./model/study { Layout, Pit, Study }
+import ./model/summary { Notices, Summary }
+import ./model/traps { Plug }
+import ./model/trial { Failure, Outcome, Schedule, Trial, Warning }
+
+fn warning(seconds: Int, plug: Int = 0, flakes: Int = 3) -> Warning {
+  Warning { seconds, plug, caught: [Tally { size_um: 1000, source: 0, count: flakes }] }
+}
+
+fn usual_trial() -> Trial {
+  Trial {
+    layout: 0,
+    pit: 0,
+    seed: 7,
+    outcome: :timely,
+    failure: Failure { seconds: 1000, part: 0 },
+    warning: warning(237),
+    notice_seconds: 763,
+  }
+}
+
+fn unfailed(outcome: Outcome, first_warning: Warning?) -> Trial {
+  Trial { ..usual_trial(), outcome, failure: none, warning: first_warning, notice_seconds: none }
+}
+
+test "each seed has a record, and the summary gives their notices" {
+  findings = run_study(Study { ..rig_study(), seed_count: 3 })
+  expect findings.trials == [u64(7), 8, 9].map(seed => Trial { ..usual_trial(), seed })
+
+  notices = Notices { least: 763, tenth_percentile: 763, median: 763, greatest: 763 }
+  expect findings.summaries == [Summary { layout: 0, pit: 0, timely: 3, notices }]
+  expect findings.ranking == [0]
+}
+
+test "just the notice that's needed is timely" {
+  (needed_notice_seconds, outcome) = each((763, Outcome.timely), (764, Outcome.late))
+  expect run_study(Study { ..rig_study(), needed_notice_seconds }).trials
+    == [Trial { ..usual_trial(), outcome }]
+}
+
+test "a warning at or after the failure is no notice" {
+  pits = [7.62, 7.63, 7.7, 8.5].map(area_mm2 => Pit { part: 0, area_mm2 })
+  trials = run_study(Study { ..rig_study(), pits }).trials
+  expect trials.map(
+    trial => (trial.pit, trial.failure?.seconds, trial.outcome, trial.notice_seconds)
+  ) == [(0, 238, :late, 1), (1, 237, :missed, 0), (2, 230, :missed, 0), (3, 150, :missed, 0)]
+  expect trials.map(trial => trial.warning) == [warning(237), warning(237), warning(237), none]
+}
+
+test "cleaning a plug delays its warning, and leaves the record's catch alone" {
+  (flights_per_plug_cleaning, trial) = each(
+    (3, usual_trial()),
+    (2, Trial { ..usual_trial(), warning: warning(394), notice_seconds: 606 }),
+    (1, Trial { ..usual_trial(), outcome: :missed, warning: none, notice_seconds: 0 }),
+  )
+
+  schedule = Schedule { ..rig_study().schedule, flights_per_plug_cleaning }
+  expect run_study(Study { ..rig_study(), schedule }).trials == [trial]
+}
+
+test "a trial that runs out of flights has no notice" {
+  (max_flights, trial) = each(
+    (2, unfailed(:quiet, none)),
+    (9, unfailed(:warned_only, warning(237))),
+    (10, usual_trial()),
+  )
+  findings =
+    run_study(Study { ..rig_study(), schedule: Schedule { ..rig_study().schedule, max_flights } })
+  expect findings.trials == [trial]
+  expect (findings.summaries[0].notices is none) == (max_flights < 10)
+}
+
+test "the particle limit stops a trial, and not the study" {
+  (max_particles, trial) = each((5, unfailed(:cut_short, warning(237))), (12, usual_trial()))
+  study = Study { ..rig_study(), design: Design { ..rig(), max_particles }, seed_count: 3 }
+  expect run_study(study).trials == [u64(7), 8, 9].map(seed => Trial { ..trial, seed })
+}
+
+test "layouts are ranked by the notice that's needed" {
+  layouts: List<Layout> = [
+    Layout { plugs: [Plug { ..plug_a(), capture: flat(0.0) }, plug_a()] },
+    Layout { plugs: [plug_a()] },
+    Layout { plugs: [] },
+    Layout { plugs: [Plug { ..plug_a(), gap_um: 1000 }] },
+  ]
+
+  findings = run_study(Study { ..rig_study(), layouts })
+  expect findings.trials.map(trial => trial.warning)
+    == [warning(237, plug: 1), warning(237), none, warning(80, flakes: 1)]
+  expect findings.trials[2].outcome == :missed and findings.ranking == [1, 3, 0, 2]
+  expect run_study(Study { ..rig_study(), layouts, needed_notice_seconds: 800 }).ranking
+    == [3, 1, 0, 2]
+}
+
+test "the largest seed runs, and none past it" {
+  study = Study { ..rig_study(), first_seed: u64.max_value() }
+  expect run_study(study).trials == [Trial { ..usual_trial(), seed: u64.max_value() }]
+  expect run_study(Study { ..study, seed_count: 2 }) fails StudyProblem {
+    problem: Problem { fault: :seed_range, .. },
+    layout: none,
+  }
+}
+
+test "the design's own plugs are ignored" {
+  plugs: List<Plug> = [Plug { ..plug_a(), gap_um: each(0, 1000) }]
+  expect run_study(Study { ..rig_study(), design: Design { ..rig(), plugs } }).trials
+    == [usual_trial()]
+}
