@@ -16,6 +16,9 @@ compile() {
 compile hosts/c/test_api.c dist/test_api
 dist/test_api
 
+compile hosts/c/test_studies.c dist/test_studies
+dist/test_studies
+
 compile hosts/c/compare_plugs.c dist/compare_plugs
 dist/compare_plugs > dist/compare_plugs.txt
 diff hosts/c/compare_plugs.txt dist/compare_plugs.txt
