@@ -10,18 +10,22 @@ good as your curves: nothing here has been checked against a real gearbox.
 ## Build it
     stet release flakes.stet --lib c -o out
     cc -O2 -iquote out hosts/c/compare_plugs.c out/libflakes.a -o out/compare_plugs
-    out/compare_plugs
+    out/compare_plugs [SEEDS [FLIGHTS_PER_CLEANING]]
 
-That caller tries five places for a plug in a made-up helicopter gearbox, with three seeds each. It
-takes about a second, and [its output](hosts/c/compare_plugs.txt) begins:
+That caller studies six layouts of plugs in a made-up helicopter gearbox, and prints their timely
+trials, median notices and ranking. By default it uses 20 seeds and never cleans a plug. That takes
+about ten seconds, and [its output](hosts/c/compare_plugs.txt) begins:
 
-    Hours of warning before the first failure, by pitted part
-    plug                input pinion  planet bearing    mast bearing     bronze cage
-    input drain           158 to 178   missed 3 of 3   missed 3 of 3   missed 3 of 3
-    mast drain         missed 3 of 3   missed 3 of 3      175 to 232   missed 3 of 3
-    planet drain       missed 3 of 3   missed 1 of 3        55 to 75   missed 3 of 3
-    pump inlet              22 to 66   missed 3 of 3   missed 1 of 3   missed 3 of 3
-    after the filter   missed 3 of 3   missed 3 of 3   missed 3 of 3   missed 3 of 3
+    Seeds: 20. Notice needed: 10 hours. Flights between plug cleanings: never cleaned.
+
+    Timely trials, by pitted part
+    plugs                    input pinion  planet bearing    mast bearing     bronze cage
+    input drain                        20               0               0               0
+    mast drain                          0               0              20               0
+    planet drain                        0               2              19               0
+    pump inlet                         20               0               5               0
+    after the filter                    0               0               0               0
+    input and mast drains              20               0              20               0
 
 ## Call it
 out/flakes.h describes the records and their units. Save this as first.c, and compile it with
@@ -75,7 +79,34 @@ int main(void) {
 A bad number comes back as a `flakes_Problem`, which `flakes_Problem_message` puts in words. Free
 each gearbox, report and message once, and use a gearbox on one thread at a time.
 
-Plugs compete for the same flakes, so compare places in separate gearboxes, over several seeds.
+## Compare layouts
+Plugs compete for the same flakes, and a few seeds mislead. So `flakes_run_study` flies a new
+gearbox for each layout, pit and seed, up to a million trials in all.
+[compare_plugs.c](hosts/c/compare_plugs.c) shows the call.
+
+A `flakes_Study` has a design (whose own plugs are ignored), layouts of plugs, pits, a range of
+seeds, the notice that you need and a schedule. The schedule is one flight, the most flights to fly,
+and the intervals for oil changes, plug cleanings and new filters. A trial ends with the flight in
+which a part fails, with the last flight, or when `max_particles` stops it.
+
+| Outcome | A part failed | When |
+|-|-|-|
+| `timely` | yes | The first warning came at least the needed notice before the first failure |
+| `late` | yes | It came before the failure, but with less notice |
+| `missed` | yes | No warning came before the failure, so the notice is 0 |
+| `cut_short` | no | `max_particles` stopped the trial |
+| `warned_only` | no | A plug warned, and the flights ran out |
+| `quiet` | no | No plug warned, and the flights ran out |
+
+The `flakes_Findings`, which you free with `flakes_drop_Findings`, have:
+- `trials`: each trial's outcome, first failure, notice and first warning, with that plug's catch.
+- `summaries`: for each layout and pit, the count of each outcome, and the least, 10th percentile,
+  median and greatest notice of the trials with a failure.
+- `ranking`: the layouts by most timely trials, then fewest missed, fewest plugs and your order.
+
+A bad study is refused before anything is flown, with a `flakes_StudyProblem`.
+`flakes_StudyProblem_message` puts it in words, as in "layout 2, plug 1: gap_um must be from 1 to
+1e9". [NOTES.md](NOTES.md) has the exact rules.
 
 ## The model
 - **Curves** are straight between their points, and level beyond their ends.

@@ -22,6 +22,26 @@ dist/test_studies
 compile hosts/c/compare_plugs.c dist/compare_plugs
 dist/compare_plugs > dist/compare_plugs.txt
 diff hosts/c/compare_plugs.txt dist/compare_plugs.txt
+dist/compare_plugs 3 25 > dist/compare_plugs_cleaned.txt
+diff hosts/c/compare_plugs_cleaned.txt dist/compare_plugs_cleaned.txt
+
+# Takes the exit code, the message and then the demo's arguments.
+refuses() {
+  expected="$2 (exit $1)"
+  shift 2
+  status=0
+  message=$(dist/compare_plugs "$@" 2>&1) || status=$?
+  echo "$message (exit $status)" > dist/refusal.txt
+  echo "$expected" | diff - dist/refusal.txt
+}
+
+usage='usage: compare_plugs [SEEDS [FLIGHTS_PER_CLEANING]]'
+refuses 2 "$usage" 3x
+refuses 2 "$usage" 3 ''
+refuses 2 "$usage" 3 99999999999999999999
+refuses 2 "$usage" 3 25 1
+refuses 1 'a study needs at least one layout, one pit and one seed' 0
+refuses 1 "the flights between services can't be negative" 3 -1
 
 sed -n '/^```c$/,/^```$/p' README.md | sed '/^```/d' > dist/first.c
 compile dist/first.c dist/first

@@ -1,42 +1,96 @@
-// Compares places for a magnetic plug in a made-up helicopter gearbox. Each trial fits one plug,
+// Compares layouts of magnetic plugs in a made-up helicopter gearbox. Each trial fits one layout,
 // starts a pit in one part, and repeats a flight until something fails.
 #include "flakes.h"
 #include "helicopter.h"
 #include "lists.h"
+#include <errno.h>
 #include <inttypes.h>
 #include <stdio.h>
 #include <stdlib.h>
 #include <string.h>
 
-enum { SEEDS = 3, MAX_FLIGHTS = 1000, FLIGHTS_PER_OIL_CHANGE = 50 };
+enum { DEFAULT_SEEDS = 20, NEEDED_HOURS = 10, MAX_FLIGHTS = 1000, FLIGHTS_PER_OIL_CHANGE = 50 };
 
 static const char *const part_names[] = {
     "input pinion", "planet bearing", "mast bearing", "bronze cage"};
 
-static const struct { const char *name; int passage; } places[] = {
-    {"input drain", INPUT_DRAIN}, {"mast drain", MAST_DRAIN}, {"planet drain", PLANET_DRAIN},
-    {"pump inlet", PUMP_INLET}, {"after the filter", PLANET_JET},
+static flakes_Pit pits[] = {{PINION, 1}, {PLANET_BEARING, 1}, {MAST_BEARING, 1}, {BRONZE_CAGE, 1}};
+
+#define LAYOUT(...) {LIST(((flakes_Plug[]){__VA_ARGS__}))}
+
+static const char *const layout_names[] = {
+    "input drain", "mast drain", "planet drain", "pump inlet", "after the filter",
+    "input and mast drains"};
+
+static flakes_Layout layouts[COUNT(layout_names)] = {
+    LAYOUT(PLUG(INPUT_DRAIN)), LAYOUT(PLUG(MAST_DRAIN)), LAYOUT(PLUG(PLANET_DRAIN)),
+    LAYOUT(PLUG(PUMP_INLET)), LAYOUT(PLUG(PLANET_JET)), LAYOUT(PLUG(INPUT_DRAIN), PLUG(MAST_DRAIN)),
 };
 
-static void give_up(flakes_Problem problem) {
-  flakes_Text message = flakes_Problem_message(&problem);
+static void give_up(flakes_Text message) {
   fprintf(stderr, "%.*s\n", (int)message.size, message.data);
   flakes_drop_Text(&message);
   exit(1);
 }
 
-// A dented part can fail before the pitted one does.
-static flakes_IntOrNone first_failure(const flakes_Report *report) {
-  flakes_IntOrNone first = {0};
-  for (size_t i = 0; i < report->parts.size; i++) {
-    flakes_IntOrNone failed_at = report->parts.data[i].failed_at;
-    if (failed_at.is_some && (!first.is_some || failed_at.value < first.value)) first = failed_at;
-  }
-  return first;
+static void print_timely(const flakes_Summary *summary) { printf("%16" PRId64, summary->timely); }
+
+static void print_median(const flakes_Summary *summary) {
+  if (summary->notices.is_some) printf("%16.1f", summary->notices.value.median / 3600.0);
+  else printf("%16s", "no failure");
 }
 
-// The caller frees the report.
-static flakes_Report run_trial(int plug_passage, int pitted, uint64_t seed) {
+static void print_table(const char *title, flakes_SummaryList summaries,
+                        void print_cell(const flakes_Summary *)) {
+  printf("\n%s, by pitted part\n%-21s", title, "plugs");
+  for (size_t pit = 0; pit < COUNT(pits); pit++) printf("%16s", part_names[pits[pit].part]);
+  for (size_t i = 0; i < summaries.size; i++) {
+    const flakes_Summary *summary = &summaries.data[i];
+    if (summary->pit == 0) printf("\n%-21s", layout_names[summary->layout]);
+    print_cell(summary);
+  }
+  puts("");
+}
+
+static void print_comparison(int64_t seeds, int64_t flights_per_cleaning) {
+  flakes_Study study = {
+      .design = helicopter, .layouts = LIST(layouts), .pits = LIST(pits),
+      .first_seed = 0, .seed_count = seeds, .needed_notice_seconds = NEEDED_HOURS * 3600,
+      .schedule = {.flight = LIST(flight), .max_flights = MAX_FLIGHTS,
+                   .flights_per_oil_change = FLIGHTS_PER_OIL_CHANGE,
+                   .flights_per_plug_cleaning = flights_per_cleaning},
+  };
+
+  flakes_FindingsOrStudyProblem result = flakes_run_study(&study);
+  if (result.kind == flakes_FindingsOrStudyProblem_failed) {
+    give_up(flakes_StudyProblem_message(&result.failed));
+  }
+  flakes_Findings *findings = &result.ok;
+
+  printf("Seeds: %" PRId64 ". Notice needed: %d hours. Flights between plug cleanings: ", seeds,
+         NEEDED_HOURS);
+  if (flights_per_cleaning == 0) puts("never cleaned.");
+  else printf("%" PRId64 ".\n", flights_per_cleaning);
+
+  print_table("Timely trials", findings->summaries, print_timely);
+  print_table("Median hours of notice before the first failure", findings->summaries, print_median);
+  puts("\nRanking");
+  for (size_t i = 0; i < findings->ranking.size; i++) {
+    printf("%zu. %s\n", i + 1, layout_names[findings->ranking.data[i]]);
+  }
+  flakes_drop_Findings(findings);
+}
+
+// A dented part can fail before the pitted one does.
+static bool has_failed(const flakes_Report *report) {
+  for (size_t i = 0; i < report->parts.size; i++) {
+    if (report->parts.data[i].failed_at.is_some) return true;
+  }
+  return false;
+}
+
+// Flies one gearbox by hand, to see more than a study records. The caller frees the report.
+static flakes_Report fly_until_failure(int plug_passage, int pitted, uint64_t seed) {
   flakes_Part parts[COUNT(sound_parts)];
   memcpy(parts, sound_parts, sizeof parts);
   parts[pitted].initial_mm2 = 1;
@@ -47,59 +101,22 @@ static flakes_Report run_trial(int plug_passage, int pitted, uint64_t seed) {
   design.plugs = (flakes_PlugList)LIST(plugs);
 
   flakes_GearboxOrProblem made = flakes_Gearbox_new(&design, seed);
-  if (made.kind == flakes_GearboxOrProblem_failed) give_up(made.failed);
+  if (made.kind == flakes_GearboxOrProblem_failed) give_up(flakes_Problem_message(&made.failed));
   flakes_Gearbox *gearbox = &made.ok;
 
   for (int flights = 1;; flights++) {
     flakes_NothingOrProblem flown =
         flakes_Gearbox_fly(gearbox, (flakes_LegSlice){flight, COUNT(flight)});
-    if (flown.kind == flakes_NothingOrProblem_failed) give_up(flown.failed);
+    if (flown.kind != flakes_NothingOrProblem_ok) give_up(flakes_Problem_message(&flown.failed));
     if (flights % FLIGHTS_PER_OIL_CHANGE == 0) flakes_Gearbox_change_oil(gearbox);
 
     flakes_Report report = flakes_Gearbox_report(gearbox);
-    if (first_failure(&report).is_some || flights == MAX_FLIGHTS) {
+    if (has_failed(&report) || flights == MAX_FLIGHTS) {
       flakes_drop_Gearbox(gearbox);
       return report;
     }
     flakes_drop_Report(&report);
   }
-}
-
-// Prints the least and the most notice that a plug gave, or else how many failures it missed.
-static void print_notice(int plug_passage, int pitted) {
-  int64_t least = INT64_MAX, most = 0;
-  int failures = 0, missed = 0;
-  for (int seed = 0; seed < SEEDS; seed++) {
-    flakes_Report report = run_trial(plug_passage, pitted, seed);
-    flakes_IntOrNone failed_at = first_failure(&report);
-    flakes_IntList warnings = report.plugs.data[0].warning_times;
-    if (failed_at.is_some) {
-      int64_t notice = warnings.size > 0 ? failed_at.value - warnings.data[0] : 0;
-      failures++;
-      if (notice <= 0) missed++;
-      if (notice < least) least = notice;
-      if (notice > most) most = notice;
-    }
-    flakes_drop_Report(&report);
-  }
-
-  char cell[48];
-  if (failures == 0) snprintf(cell, sizeof cell, "no failure");
-  else if (missed > 0) snprintf(cell, sizeof cell, "missed %d of %d", missed, failures);
-  else snprintf(cell, sizeof cell, "%.0f to %.0f", least / 3600.0, most / 3600.0);
-  printf("%16s", cell);
-}
-
-static void print_comparison(void) {
-  printf("Hours of warning before the first failure, by pitted part\n%-16s", "plug");
-  for (size_t part = 0; part < COUNT(part_names); part++) printf("%16s", part_names[part]);
-  for (size_t place = 0; place < COUNT(places); place++) {
-    printf("\n%-16s", places[place].name);
-    for (size_t part = 0; part < COUNT(part_names); part++) {
-      print_notice(places[place].passage, part);
-    }
-  }
-  puts("");
 }
 
 static void print_catch(const char *title, flakes_TallyList caught) {
@@ -111,7 +128,7 @@ static void print_catch(const char *title, flakes_TallyList caught) {
 }
 
 static void print_one_trial(void) {
-  flakes_Report report = run_trial(PUMP_INLET, MAST_BEARING, 0);
+  flakes_Report report = fly_until_failure(PUMP_INLET, MAST_BEARING, 0);
   printf("\nA pitted mast bearing and a plug at the pump inlet, after %.0f hours\n",
          report.seconds / 3600.0);
   puts("part             damage mm2  dents  suspended  settled  on plug  in filter  drained");
@@ -126,7 +143,21 @@ static void print_one_trial(void) {
   flakes_drop_Report(&report);
 }
 
-int main(void) {
-  print_comparison();
+static bool parse_number(const char *text, int64_t *number) {
+  char *end;
+  errno = 0;
+  *number = strtoll(text, &end, 10);
+  return end != text && *end == '\0' && errno == 0;
+}
+
+int main(int argc, char **argv) {
+  int64_t seeds = DEFAULT_SEEDS, flights_per_cleaning = 0;
+  if (argc > 3 || (argc > 1 && !parse_number(argv[1], &seeds)) ||
+      (argc > 2 && !parse_number(argv[2], &flights_per_cleaning))) {
+    fputs("usage: compare_plugs [SEEDS [FLIGHTS_PER_CLEANING]]\n", stderr);
+    return 2;
+  }
+
+  print_comparison(seeds, flights_per_cleaning);
   print_one_trial();
 }

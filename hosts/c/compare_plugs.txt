@@ -1,10 +1,30 @@
-Hours of warning before the first failure, by pitted part
-plug                input pinion  planet bearing    mast bearing     bronze cage
-input drain           158 to 178   missed 3 of 3   missed 3 of 3   missed 3 of 3
-mast drain         missed 3 of 3   missed 3 of 3      175 to 232   missed 3 of 3
-planet drain       missed 3 of 3   missed 1 of 3        55 to 75   missed 3 of 3
-pump inlet              22 to 66   missed 3 of 3   missed 1 of 3   missed 3 of 3
-after the filter   missed 3 of 3   missed 3 of 3   missed 3 of 3   missed 3 of 3
+Seeds: 20. Notice needed: 10 hours. Flights between plug cleanings: never cleaned.
+
+Timely trials, by pitted part
+plugs                    input pinion  planet bearing    mast bearing     bronze cage
+input drain                        20               0               0               0
+mast drain                          0               0              20               0
+planet drain                        0               2              19               0
+pump inlet                         20               0               5               0
+after the filter                    0               0               0               0
+input and mast drains              20               0              20               0
+
+Median hours of notice before the first failure, by pitted part
+plugs                    input pinion  planet bearing    mast bearing     bronze cage
+input drain                     164.5             0.0             0.0             0.0
+mast drain                        0.0             0.0           198.8             0.0
+planet drain                      0.0             0.0            52.5             0.0
+pump inlet                       50.9             0.0             0.0             0.0
+after the filter                  0.0             0.0             0.0             0.0
+input and mast drains           164.5             0.0           217.8             0.0
+
+Ranking
+1. input and mast drains
+2. pump inlet
+3. planet drain
+4. input drain
+5. mast drain
+6. after the filter
 
 A pitted mast bearing and a plug at the pump inlet, after 230 hours
 part             damage mm2  dents  suspended  settled  on plug  in filter  drained
