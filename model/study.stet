@@ -88,15 +88,21 @@ fn Study.check_design(self) {
 pub fn Study.run(self) -> Findings {
   var trials = List<Trial>(), summaries = List<Summary>(), scores = List<Score>()
   trials.reserve(@layouts.size * @pits.size * @seed_count)
+
+  // One design is changed in place, since a copy for each pit can cost more than a short trial.
+  var design = copy @design
   for layout in 0..@layouts.size {
-    var score = Score { timely: 0, missed: 0, plugs: @layouts[layout].plugs.size }
+    design.plugs = @layouts[layout].plugs
+    var score = Score { timely: 0, missed: 0, plugs: design.plugs.size }
     for pit in 0..@pits.size {
-      design = @design_for(layout, pit)
+      part = @pits[pit].part
+      design.parts[part].initial_mm2 = @pits[pit].area_mm2
       start = trials.size
       for n in 0..@seed_count {
         trials.push(@run_trial(design, layout, pit, @first_seed + u64(n)))
       }
 
+      design.parts[part].initial_mm2 = @design.parts[part].initial_mm2
       summary = summarize(layout, pit, trials[start..])
       score.timely += summary.timely
       score.missed += summary.missed
@@ -107,12 +113,6 @@ pub fn Study.run(self) -> Findings {
   }
 
   Findings { trials, summaries, ranking: rank(scores) }
-}
-
-fn Study.design_for(self, layout: Int, pit: Int) -> Design {
-  var design = Design { ..@design, plugs: @layouts[layout].plugs }
-  design.parts[@pits[pit].part].initial_mm2 = @pits[pit].area_mm2
-  design
 }
 
 fn Study.run_trial(self, design: Design, layout: Int, pit: Int, seed: u64) -> Trial {
