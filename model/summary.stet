@@ -20,7 +20,34 @@ pub data Summary {
   notices: Notices? = none,
 }
 
+pub spec fn is_summary(summary: Summary, trials: [Trial]) -> Bool {
+  summary.timely == trials.count(trial => trial.outcome is :timely)
+    and summary.late == trials.count(trial => trial.outcome is :late)
+    and summary.missed == trials.count(trial => trial.outcome is :missed)
+    and summary.cut_short == trials.count(trial => trial.outcome is :cut_short)
+    and summary.warned_only == trials.count(trial => trial.outcome is :warned_only)
+    and summary.quiet == trials.count(trial => trial.outcome is :quiet)
+    and is_spread(summary.notices, trials.filter_map(trial => trial.notice_seconds).sorted())
+}
+
+pub spec fn Summary.total(self) -> Int {
+  @timely + @late + @missed + @cut_short + @warned_only + @quiet
+}
+
+spec fn is_spread(given: Notices?, rising: [Int]) -> Bool {
+  notices = given else return rising.is_empty()
+  not rising.is_empty()
+    and notices.least == rising[0]
+    and notices.tenth_percentile == rising[(rising.size + 9) / 10 - 1]
+    and notices.median == rising[(rising.size + 1) / 2 - 1]
+    and notices.greatest == rising[rising.size - 1]
+}
+
 pub fn summarize(layout: Int, pit: Int, trials: [Trial]) -> Summary {
+  claim result.layout == layout and result.pit == pit
+  claim is_summary(result, trials)
+  claim result.total() == trials.size
+
   Summary {
     layout,
     pit,
@@ -35,6 +62,8 @@ pub fn summarize(layout: Int, pit: Int, trials: [Trial]) -> Summary {
 }
 
 fn spread(take notices: List<Int>) -> Notices? {
+  claim is_spread(result, (old notices).sorted())
+
   if notices.is_empty() { return none }
 
   notices.sort()
@@ -53,8 +82,26 @@ fn percentile(rising: [Int], percent: Int) -> Int {
 // What a layout is ranked by, over all pits.
 pub data Score { timely: Size, missed: Size, plugs: Size }
 
+// Every layout is listed once, and each is ahead of all that come after it.
+pub spec fn is_ranking(ranking: [Int], scores: [Score]) -> Bool {
+  is_permutation(ranking, range_list(0, scores.size))
+    and every layout in ranking { 0 <= layout < scores.size }
+    and every j in 0..ranking.size {
+      every i in 0..j { is_ahead(scores, ranking[i], ranking[j]) }
+    }
+}
+
+spec fn is_ahead(scores: [Score], a: Int, b: Int) -> Bool {
+  if scores[a].timely != scores[b].timely { return scores[a].timely > scores[b].timely }
+  if scores[a].missed != scores[b].missed { return scores[a].missed < scores[b].missed }
+  if scores[a].plugs != scores[b].plugs { return scores[a].plugs < scores[b].plugs }
+  a < b
+}
+
 // Returns the layouts' positions, best first.
 pub fn rank(scores: [Score]) -> List<Int> {
+  claim is_ranking(result, scores)
+
   var ranking = List.filled_by(scores.size, at => Int(at))
   ranking.sort_by(at => (-scores[at].timely, scores[at].missed, scores[at].plugs, at))
   ranking

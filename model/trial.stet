@@ -1,9 +1,12 @@
 // One trial of a study: a new gearbox repeats a flight, with its services, until a part fails.
 
-import ./counts { Tally }
+import ./counts { Tally, is_tally }
 import ./design { Leg }
 import ./machine { Machine }
 import ./problem { insist }
+import ./times { records_times }
+import ./traps { FittedPlug }
+import ./wear { Surface }
 
 // After flight n, each service whose interval divides n is done, to all plugs or all filters. An
 // interval of 0 means never.
@@ -43,14 +46,18 @@ pub type Outcome = timely | late | missed | cut_short | warned_only | quiet
 pub data Events { failure: Failure? = none, warning: Warning? = none, is_stopped: Bool = false }
 
 pub fn Schedule.fly(self, edit machine: Machine) -> Events {
+  proved require machine.traps.plugs.all(fitted => fitted.warning_times.is_empty())
+
+  // No later flight or service hides the first failure or warning, or puts another in its place.
+  claim if @max_flights >= 1 { is_first_failure(result.failure, machine.surfaces) }
+  claim is_first_warning(result.warning, machine.traps.plugs)
+
   var events = Events {}
   for flight in 1..=@max_flights {
-    {
-      for leg in @flight { machine.fly_leg(leg) }
-    } catch _ {
-      events.is_stopped = true  // Only max_particles can stop a leg.
-    }
+    invariant is_first_warning(events.warning, machine.traps.plugs)
+    invariant if events.warning is some(warning) { warning.seconds <= machine.seconds }
 
+    events.is_stopped = not fly_legs(edit machine, @flight)
     if events.warning is none { events.warning = first_warning(machine) }
     events.failure = first_failure(machine)
     if events.failure is not none or events.is_stopped or flight == @max_flights { break }
@@ -60,7 +67,26 @@ pub fn Schedule.fly(self, edit machine: Machine) -> Events {
   events
 }
 
+// Returns false if max_particles stopped them, which is the only way that a leg can fail.
+fn fly_legs(edit machine: Machine, legs: [Leg]) -> Bool {
+  claim records_times(old machine, machine, old machine.seconds + 1, machine.seconds)
+  claim old machine.seconds <= machine.seconds
+  claim result or machine.debris.particles.size >= machine.max_particles
+
+  for leg in legs {
+    machine.fly_leg(leg) catch _ { return false }
+  }
+
+  true
+}
+
 fn Schedule.service(self, edit machine: Machine, flight: Int) {
+  claim machine.seconds == old machine.seconds
+  claim machine.traps.plugs.size == old machine.traps.plugs.size
+  claim every at, was in old machine.traps.plugs {
+    machine.traps.plugs[at].warning_times == was.warning_times
+  }
+
   if is_due(@flights_per_oil_change, flight) { machine.change_oil() }
   if is_due(@flights_per_plug_cleaning, flight) {
     for plug in 0..machine.traps.plugs.size { machine.empty(:plug(plug)) }
@@ -73,8 +99,19 @@ fn Schedule.service(self, edit machine: Machine, flight: Int) {
 
 fn is_due(interval: Int, flight: Int) -> Bool { interval > 0 and flight % interval == 0 }
 
+spec fn is_first_failure(first: Failure?, surfaces: [Surface]) -> Bool {
+  failure = first else return surfaces.all(surface => surface.failed_at is none)
+  0 <= failure.part < surfaces.size
+    and surfaces[failure.part].failed_at == failure.seconds
+    and every part, surface in surfaces {
+      if surface.failed_at is some(seconds) { (failure.seconds, failure.part) <= (seconds, part) }
+    }
+}
+
 // A dented part can fail before the pitted one does.
 fn first_failure(machine: Machine) -> Failure? {
+  claim is_first_failure(result, machine.surfaces)
+
   var first: Failure? = none
   for part, surface in machine.surfaces {
     seconds = surface.failed_at else continue
@@ -85,7 +122,23 @@ fn first_failure(machine: Machine) -> Failure? {
   first
 }
 
+spec fn is_first_warning(first: Warning?, plugs: [FittedPlug]) -> Bool {
+  warning = first else return plugs.all(fitted => fitted.warning_times.is_empty())
+  0 <= warning.plug < plugs.size
+    and plugs[warning.plug].warning_times.first() == warning.seconds
+    and every plug, fitted in plugs {
+      if fitted.warning_times.first() is some(seconds) {
+        (warning.seconds, warning.plug) <= (seconds, plug)
+      }
+    }
+}
+
 fn first_warning(machine: Machine) -> Warning? {
+  claim is_first_warning(result, machine.traps.plugs)
+  claim if result is some(warning) {
+    is_tally(warning.caught, machine.debris.particles, :plug(warning.plug))
+  }
+
   var first: Warning? = none
   for plug, fitted in machine.traps.plugs {
     seconds = fitted.warning_times.first() else continue
