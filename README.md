@@ -108,6 +108,9 @@ A bad study is refused before anything is flown, with a `flakes_StudyProblem`.
 `flakes_StudyProblem_message` puts it in words, as in "layout 2, plug 1: gap_um must be from 1 to
 1e9". [NOTES.md](NOTES.md) has the exact rules.
 
+A study runs on one core, and takes as long as flying its trials by hand: about 15 ms for each of
+the demo's. It holds one gearbox at a time. A million records took 116 MB, before their catches.
+
 ## The model
 - **Curves** are straight between their points, and level beyond their ends.
 - **Wear.** Damage is an area, which grows by the part's curve with each load cycle. What wears away
@@ -156,15 +159,27 @@ unproved.
   changes how long a particle that it leaves has still to wait for its next move.
 - **Your input.** A new gearbox has just the design that you gave, and `set_flows` gives each
   passage the flow that you gave. A call that refuses your input changes nothing.
+- **Every trial once.** A study that isn't refused has one record for each layout, pit and seed, in
+  that order. Each record's failure and warning come from a new gearbox with just that layout, pit
+  and seed, whatever else is in the study. They're the first that the gearbox recorded, with ties to
+  the earlier part or plug.
+- **No false notice.** A trial's notice and outcome follow from its own two times, and from whether
+  it was stopped. A warning at or after the first failure gives no notice.
+- **True summaries.** Each layout and pit has one summary, whose counts and four notices follow from
+  its own records alone, and whose counts add up to the seeds. The ranking lists each layout once,
+  in the order that the summaries give.
 
 The proofs say what can't happen to a particle, and not that anything does. These are only tested:
 - That parts wear, shed and are dented, that particles move and are caught, and at what rates.
   rates.tests compares them with numbers that were worked out by hand.
 - That flowing oil never leaves a particle stranded, where its zone's `lift` lets it rise.
 - That a time is the exact second within a longer call, and the formula for a catch's area.
-- Which designs and flows are accepted, and which fault a refusal names.
+- That a trial flies, is serviced and ends just as it would by hand, and that its catch is from the
+  flight in which the plug first warned. by_hand.tests compares studies with a plain model.
+- Which designs, flows and studies are accepted, and which fault a refusal names.
 - That a seed repeats its results, however the flying is split into calls.
-- The calls from C, and that a report takes no longer with more particles.
+- The calls from C, that a report takes no longer with more particles, and a study's speed and
+  memory.
 
 Indexes and arithmetic are checked at run time. If such a check fails, or memory runs out, the C
 program aborts, unless it made the call inside `flakes_TRY`.

@@ -233,6 +233,40 @@ export fn Gearbox.particles(self) -> [Particle] {
 // Runs a trial for each layout, pit and seed, each on a new gearbox. A bad study is refused before
 // anything is flown. The findings are the caller's.
 export fn run_study(study: Study) -> Findings fails StudyProblem {
+  // **Every trial once.** The records go by layout, pit and seed, and the summaries likewise.
+  claim if succeeds {
+    study.lists_trials(result.trials) and study.lists_summaries(result.summaries)
+  }
+
+  // **Each trial alone.** No other layout, pit or seed has any effect on it.
+  claim if succeeds {
+    every trial in result.trials { study.is_flown_alone(trial) }
+  }
+
+  // Each notice and outcome follows from that trial's own times.
+  claim if succeeds {
+    every trial in result.trials { trial.is_judged(study.needed_notice_seconds) }
+  }
+
+  // **No false notice.** A trial only gets credit for a warning that came before its failure.
+  claim if succeeds {
+    every trial in result.trials {
+      if trial.outcome is :timely | :late or (trial.notice_seconds else 0) != 0 {
+        trial.warning is some(warning)
+          and trial.failure is some(failure)
+          and warning.seconds < failure.seconds
+      }
+    }
+  }
+
+  // **Every trial once.** Each summary follows from its own trials, and counts one for each seed.
+  claim if succeeds {
+    every summary in result.summaries { study.summarizes(summary, result.trials) }
+  }
+
+  // Every layout is ranked once, by the summaries of all its pits.
+  claim if succeeds { study.is_ranking(result.ranking, result.summaries) }
+
   study.check()
   study.run()
 }

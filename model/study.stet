@@ -1,11 +1,12 @@
 // A study compares layouts of plugs, by a trial for each layout, pit and seed.
 
+part study_claims
+
 import ./circuit { Circuit }
 import ./curve { is_amount }
 import ./design { Design }
-import ./machine { Machine }
 import ./problem { StudyProblem, insist }
-import ./summary { Score, Summary, rank, summarize }
+import ./summary { Score, Summary, rank, is_summary, summarize }
 import ./traps { Plug }
 import ./trial { Schedule, Trial }
 
@@ -86,45 +87,96 @@ fn Study.check_design(self) {
 
 // The study has to have passed its check.
 pub fn Study.run(self) -> Findings {
-  var trials = List<Trial>(), summaries = List<Summary>(), scores = List<Score>()
+  proved require @seed_count >= 1
+
+  claim @lists_trials(result.trials) and @lists_summaries(result.summaries)
+  claim every trial in result.trials { @is_flown_alone(trial) }
+  claim every trial in result.trials { trial.is_judged(@needed_notice_seconds) }
+  claim every summary in result.summaries { @summarizes(summary, result.trials) }
+  claim @is_ranking(result.ranking, result.summaries)
+
+  var trials = List<Trial>(), summaries = List<Summary>()
   trials.reserve(@layouts.size * @pits.size * @seed_count)
 
   // One design is changed in place, since a copy for each pit can cost more than a short trial.
   var design = copy @design
   for layout in 0..@layouts.size {
-    design.plugs = @layouts[layout].plugs
-    var score = Score { timely: 0, missed: 0, plugs: design.plugs.size }
-    for pit in 0..@pits.size {
-      part = @pits[pit].part
-      design.parts[part].initial_mm2 = @pits[pit].area_mm2
-      start = trials.size
-      for n in 0..@seed_count {
-        trials.push(@run_trial(design, layout, pit, @first_seed + u64(n)))
-      }
-
-      design.parts[part].initial_mm2 = @design.parts[part].initial_mm2
-      summary = summarize(layout, pit, trials[start..])
-      score.timely += summary.timely
-      score.missed += summary.missed
-      summaries.push(summary)
+    invariant identical(design, Design { ..@design, plugs: design.plugs })
+    invariant summaries.size == layout * @pits.size and trials.size == summaries.size * @seed_count
+    invariant every trial in trials { trial.layout < layout and @is_flown_alone(trial) }
+    invariant every summary in summaries {
+      summary.layout < layout and @summarizes(summary, trials)
     }
 
-    scores.push(score)
+    design.plugs = @layouts[layout].plugs
+    for pit in 0..@pits.size {
+      invariant identical(design, Design { ..@design, plugs: @layouts[layout].plugs })
+      invariant summaries.size == layout * @pits.size + pit
+      invariant trials.size == summaries.size * @seed_count
+      invariant every trial in trials {
+        (trial.layout, trial.pit) < (layout, pit) and @is_flown_alone(trial)
+      }
+
+      invariant every summary in summaries {
+        (summary.layout, summary.pit) < (layout, pit) and @summarizes(summary, trials)
+      }
+
+      part = @pits[pit].part
+      design.parts[part].initial_mm2 = @pits[pit].area_mm2
+      prove identical(design, @design_for(@layouts[layout], @pits[pit]))
+      start = trials.size
+      @add_trials(edit trials, design, layout, pit)
+      proof new_trials(trials, start, layout, pit)
+      summaries.push(summarize(layout, pit, trials[start..]))
+      design.parts[part].initial_mm2 = @design.parts[part].initial_mm2
+    }
   }
 
-  Findings { trials, summaries, ranking: rank(scores) }
+  Findings { ranking: rank(@scores(summaries)), trials, summaries }
 }
 
-fn Study.run_trial(self, design: Design, layout: Int, pit: Int, seed: u64) -> Trial {
-  var machine = Machine.new(design, seed) catch _ { panic("a checked study has valid designs") }
-  events = @schedule.fly(edit machine)
-  Trial {
-    layout,
-    pit,
-    seed,
-    outcome: events.outcome(@needed_notice_seconds),
-    notice_seconds: events.notice_seconds(),
-    failure: events.failure,
-    warning: events.warning,
+// Adds a trial for each seed.
+fn Study.add_trials(self, edit trials: List<Trial>, design: Design, layout: Int, pit: Int) {
+  proved require @seed_count >= 1
+
+  claim trials.size == old trials.size + @seed_count and trials[..old trials.size] == old trials
+  claim every at in old trials.size..trials.size {
+    trial = trials[at]
+    trial.layout == layout
+      and trial.pit == pit
+      and trial.seed == @first_seed + at - old trials.size
+      and trial.is_judged(@needed_notice_seconds)
+      and @records(trial, design)
   }
+
+  for n in 0..@seed_count {
+    seed = @first_seed + u64(n)
+    events = @schedule.run_trial(design, seed)
+    trials.push(Trial {
+      layout,
+      pit,
+      seed,
+      outcome: events.outcome(@needed_notice_seconds),
+      notice_seconds: events.notice_seconds(),
+      failure: events.failure,
+      warning: events.warning,
+    })
+  }
+}
+
+fn Study.scores(self, summaries: [Summary]) -> List<Score> {
+  claim result.size == @layouts.size
+  claim every layout, score in result {
+    score.timely == timely_of(summaries, layout)
+      and score.missed == missed_of(summaries, layout)
+      and score.plugs == @layouts[layout].plugs.size
+  }
+
+  var scores = @layouts.map(layout => Score { timely: 0, missed: 0, plugs: layout.plugs.size })
+  for summary in summaries {
+    scores[summary.layout].timely += summary.timely
+    scores[summary.layout].missed += summary.missed
+  }
+
+  scores
 }

@@ -82,26 +82,8 @@ fn percentile(rising: [Int], percent: Int) -> Int {
 // What a layout is ranked by, over all pits.
 pub data Score { timely: Size, missed: Size, plugs: Size }
 
-// Every layout is listed once, and each is ahead of all that come after it.
-pub spec fn is_ranking(ranking: [Int], scores: [Score]) -> Bool {
-  is_permutation(ranking, range_list(0, scores.size))
-    and every layout in ranking { 0 <= layout < scores.size }
-    and every j in 0..ranking.size {
-      every i in 0..j { is_ahead(scores, ranking[i], ranking[j]) }
-    }
-}
-
-spec fn is_ahead(scores: [Score], a: Int, b: Int) -> Bool {
-  if scores[a].timely != scores[b].timely { return scores[a].timely > scores[b].timely }
-  if scores[a].missed != scores[b].missed { return scores[a].missed < scores[b].missed }
-  if scores[a].plugs != scores[b].plugs { return scores[a].plugs < scores[b].plugs }
-  a < b
-}
-
 // Returns the layouts' positions, best first.
 pub fn rank(scores: [Score]) -> List<Int> {
-  claim is_ranking(result, scores)
-
   var ranking = List.filled_by(scores.size, at => Int(at))
   ranking.sort_by(at => (-scores[at].timely, scores[at].missed, scores[at].plugs, at))
   ranking

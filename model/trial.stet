@@ -1,7 +1,7 @@
 // One trial of a study: a new gearbox repeats a flight, with its services, until a part fails.
 
 import ./counts { Tally, is_tally }
-import ./design { Leg }
+import ./design { Design, Leg }
 import ./machine { Machine }
 import ./problem { insist }
 import ./times { records_times }
@@ -45,7 +45,12 @@ pub type Outcome = timely | late | missed | cut_short | warned_only | quiet
 // What had happened by the end of a trial.
 pub data Events { failure: Failure? = none, warning: Warning? = none, is_stopped: Bool = false }
 
-pub fn Schedule.fly(self, edit machine: Machine) -> Events {
+pub fn Schedule.run_trial(self, design: Design, seed: u64) -> Events {
+  var machine = Machine.new(design, seed) catch _ { panic("a checked study has valid designs") }
+  @fly(edit machine)
+}
+
+fn Schedule.fly(self, edit machine: Machine) -> Events {
   proved require machine.traps.plugs.all(fitted => fitted.warning_times.is_empty())
 
   // No later flight or service hides the first failure or warning, or puts another in its place.
@@ -176,4 +181,23 @@ pub data Trial {
   warning: Warning?,
   // If a part failed, the failure's time less the warning's, or 0 if no warning came earlier.
   notice_seconds: Int?,
+}
+
+// Whether its notice and outcome follow from its two times.
+pub spec fn Trial.is_judged(self, needed_seconds: Int) -> Bool {
+  failure = @failure
+    else return @notice_seconds is none and match @outcome {
+      :timely | :late | :missed => false
+      :cut_short => true
+      :warned_only => @warning is not none
+      :quiet => @warning is none
+    }
+
+  if @warning is some(warning) and warning.seconds < failure.seconds {
+    @notice_seconds is some(notice)
+      and notice == failure.seconds - warning.seconds
+      and @outcome == if notice >= needed_seconds { :timely } else { :late }
+  } else {
+    @notice_seconds == 0 and @outcome == :missed
+  }
 }

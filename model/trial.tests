@@ -1,4 +1,3 @@
-import ./design { Design }
 import ./samples { cruise, flat, pipe, plug_a, rig, sure_filter }
 import ./traps { Filter, Plug }
 import ./wear { Part }
@@ -8,8 +7,7 @@ fn fitted() -> Design { Design { ..rig(), plugs: [plug_a()] } }
 fn pitted(initial_mm2: F64) -> Part { Part { ..rig().parts[0], initial_mm2 } }
 
 fn events_of(design: Design, schedule: Schedule = usual()) -> Events {
-  var machine = Machine.new(design, 1)
-  schedule.fly(edit machine)
+  schedule.run_trial(design, 1)
 }
 
 fn warning(seconds: Int, plug: Int, count: Int) -> Warning {
