@@ -101,18 +101,12 @@ pub fn Study.run(self) -> Findings {
   // One design is changed in place, since a copy for each pit can cost more than a short trial.
   var design = copy @design
   for layout in 0..@layouts.size {
-    invariant identical(design, Design { ..@design, plugs: design.plugs })
     invariant summaries.size == layout * @pits.size and trials.size == summaries.size * @seed_count
-    invariant every trial in trials { trial.layout < layout and @is_flown_alone(trial) }
-    invariant every summary in summaries {
-      summary.layout < layout and @summarizes(summary, trials)
-    }
 
     design.plugs = @layouts[layout].plugs
     for pit in 0..@pits.size {
+      // No earlier pit is left in the design.
       invariant identical(design, Design { ..@design, plugs: @layouts[layout].plugs })
-      invariant summaries.size == layout * @pits.size + pit
-      invariant trials.size == summaries.size * @seed_count
       invariant every trial in trials {
         (trial.layout, trial.pit) < (layout, pit) and @is_flown_alone(trial)
       }

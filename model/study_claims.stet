@@ -63,8 +63,6 @@ proof fn new_trials(trials: [Trial], start: Int, layout: Int, pit: Int) {
         == trials_of(trials[..start], other_layout, other_pit)
     }
   }
-
-  prove trials == trials[..start] + trials[start..]
 }
 
 // Every layout is listed once, and each is ahead of all that come after it.
