@@ -160,9 +160,9 @@ unproved.
 - **Your input.** A new gearbox has just the design that you gave, and `set_flows` gives each
   passage the flow that you gave. A call that refuses your input changes nothing.
 - **Every trial once.** A study that isn't refused has one record for each layout, pit and seed, in
-  that order. Each record's failure and warning come from a new gearbox with just that layout, pit
-  and seed, whatever else is in the study. They're the first that the gearbox recorded, with ties to
-  the earlier part or plug.
+  that order. A record's failure and warning depend on no other layout, pit or seed in the study.
+  The code that flies a trial picks the first of each that its gearbox recorded, with ties to the
+  earlier part or plug.
 - **No false notice.** A trial's notice and outcome follow from its own two times, and from whether
   it was stopped. A warning at or after the first failure gives no notice.
 - **True summaries.** Each layout and pit has one summary, whose counts and four notices follow from
@@ -174,8 +174,9 @@ The proofs say what can't happen to a particle, and not that anything does. Thes
   rates.tests compares them with numbers that were worked out by hand.
 - That flowing oil never leaves a particle stranded, where its zone's `lift` lets it rise.
 - That a time is the exact second within a longer call, and the formula for a catch's area.
-- That a trial flies, is serviced and ends just as it would by hand, and that its catch is from the
-  flight in which the plug first warned. by_hand.tests compares studies with a plain model.
+- That a trial's gearbox is made, flown, serviced and stopped just as it would be by hand, and that
+  its catch is from the flight in which the plug first warned. by_hand.tests compares studies with
+  a plain model.
 - Which designs, flows and studies are accepted, and which fault a refusal names.
 - That a seed repeats its results, however the flying is split into calls.
 - The calls from C, that a report takes no longer with more particles, and a study's speed and

@@ -152,7 +152,8 @@ static void test_a_study_is_no_slower_than_its_trials_by_hand(void) {
   for (int seed = 0; seed < 200; seed++) {
     flakes_Gearbox gearbox = flakes_Gearbox_new(&study.design, seed).ok;
     for (int flights = 1; flights <= 1000; flights++) {
-      flakes_NothingOrProblem flown = flakes_Gearbox_fly(&gearbox, (flakes_LegSlice){one_second, 1});
+      flakes_NothingOrProblem flown =
+          flakes_Gearbox_fly(&gearbox, (flakes_LegSlice){one_second, 1});
       assert(flown.kind == flakes_NothingOrProblem_ok);
       flakes_Report report = flakes_Gearbox_report(&gearbox);
       flakes_drop_Report(&report);
