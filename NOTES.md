@@ -1,7 +1,10 @@
 # Notes
 
 ## Open questions
-None.
+- **What should `start_pit` do with an area below the part's present damage?** The ticket says that
+  the damage becomes that area, but that would be a repair, which rule 4 forbids. For now the call
+  is refused, with the fault `pit_below_damage`. Dents count as damage, so this can happen to a part
+  that was never pitted. Would you rather have it succeed, and leave the larger damage as it is?
 
 ## Rules that always hold
 1. Every particle has one source, and is always suspended, settled, caught or drained. None is lost
@@ -22,6 +25,10 @@ None.
 9. Every trial is counted once, under one outcome, and each summary follows from its own trials
    alone.
 10. A warning at or after the first failure never counts as notice.
+11. Starting a pit takes no time, makes or moves no particle, and changes no other part, nor any
+    plug or filter.
+12. Pitting an undamaged part before the first flight gives exactly the results of a design with
+    that initial damage.
 
 ## Other rules
 - Flakes smaller than the gap bridge it as a chain, in which even the largest counts only for the
@@ -36,7 +43,8 @@ None.
 - A call that's refused for bad input changes nothing.
 - If a flake would go over the design's `max_particles`, `fly` fails and the clock stops for good.
   The results up to then can still be read.
-- A flake enters the oil in the second after it wears loose. Dents and initial damage shed nothing.
+- A flake enters the oil in the second after it wears loose. Dents, pits and initial damage shed
+  nothing.
 - A part is dented only while the torque and the speed are above zero, and only by a particle that
   enters its zone, so not at once by one that a neighbor sheds there.
 - A part that has failed goes on wearing and shedding.
@@ -44,6 +52,17 @@ None.
 - A plug or a filter never lets go of a particle until it's serviced. A plug never fills up.
 - A warning gets one time, the second in which it begins, whether one flake or the chain begins it.
   Cleaning the plug ends the warning and keeps its earlier warning times.
+
+## Starting a pit
+- `start_pit` makes a part's damage the given area, and the part wears on from there by its own
+  curve. The pit isn't a dent, and what the part has worn toward its next flakes still counts.
+- If the area is at least the part's failure area, the part has failed at the gearbox's present
+  time. A part that had already failed keeps its time.
+- It works any number of times, on any parts, even after the particle limit has stopped the clock,
+  which stays stopped.
+- It's refused for a part that the design doesn't have, then for an area that isn't from 0 to 1e9,
+  and then for one below the part's present damage. The refusal names the part. An area equal to
+  the damage is accepted, and changes nothing.
 
 ## Studies
 - There's one trial for each layout, pit and seed, and the records come in that order. The design's
