@@ -73,6 +73,7 @@ int main(void) {
 | `fly` | Runs it through legs, each with a torque, speed, pump delivery and oil temperature |
 | `change_oil`, `clean_plug`, `replace_filter` | Drains the particles that are in that one thing |
 | `set_flows` | Reroutes the oil, as when a jet blocks |
+| `start_pit` | Makes a part's damage a given area, before, between or after flights. It refuses an area below the part's present damage, since nothing repairs a part |
 | `report` | Gives warning times, catches, damage, failure times and where each part's flakes are |
 | `particles` | Lends every particle's source, size and state, until the gearbox next changes |
 

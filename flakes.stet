@@ -170,6 +170,19 @@ export fn Gearbox.set_flows(edit self, flows_l_min: [F64]) fails Problem {
   @machine.set_flows(flows_l_min)
 }
 
+// Makes a part's damage this area, from which it wears on by its own curve. The pit sheds nothing
+// itself, and isn't a dent. An area below the part's present damage would repair it, and is
+// refused.
+export fn Gearbox.start_pit(edit self, part: Int, area_mm2: F64) fails Problem {
+  // **No particle is lost.**
+  claim keeps_particles(old @particles(), @particles())
+
+  // **No repair.**
+  claim keeps_damage(old @machine.surfaces, @machine.surfaces)
+
+  @machine.start_pit(part, area_mm2)
+}
+
 // The results so far. The report is the caller's, and later flying doesn't change it.
 export fn Gearbox.report(self) -> Report {
   // **No false or missed warning.**

@@ -2,7 +2,7 @@
 
 import random { Rng }
 import ./circuit { Circuit, is_outlet }
-import ./curve { value_at }
+import ./curve { is_amount, value_at }
 import ./debris {
   Debris, Holder, Particle, catch_um, catch_um2, changes_only, holds_flake, keeps_particles,
   stays_within,
@@ -118,6 +118,13 @@ pub fn Machine.set_flows(edit self, flows_l_min: [F64]) {
 pub fn Machine.empty(edit self, holder: Holder) {
   @debris.discard_catch(holder)
   @traps.empty(holder)
+}
+
+pub fn Machine.start_pit(edit self, part: Int, area_mm2: F64) {
+  insist(0 <= part < @surfaces.size, :no_such_part, part)
+  insist(is_amount(area_mm2), :part_pit_area, part)
+  insist(area_mm2 >= @surfaces[part].damage_mm2, :pit_below_damage, part)
+  @surfaces[part].raise_damage_to(area_mm2, @seconds)
 }
 
 pub spec fn follows_flow(

@@ -43,6 +43,9 @@ pub table Fault      | subject: Str? | explanation: Str {
   max_flights        | none          | "max_flights must be at least 1"
   service_interval   | none          | "the flights between services can't be negative"
   needed_notice      | none          | "needed_notice_seconds must be at least 1"
+  no_such_part       | "part"        | "the design has no such part"
+  part_pit_area      | "part"        | "a pit's area_mm2 must be from 0 to 1e9"
+  pit_below_damage   | "part"        | "a pit's area_mm2 can't be less than the damage that the part already has"
 }
 
 pub data Problem {

@@ -127,7 +127,14 @@ pub fn Surface.dent(edit self, size_um: Size, now: Int) {
 fn Surface.add_damage(edit self, area_mm2: F64, now: Int) {
   require area_mm2 >= 0.0
 
-  @damage_mm2 += area_mm2
+  @raise_damage_to(@damage_mm2 + area_mm2, now)
+}
+
+// It sheds nothing for the new damage, and keeps what it has worn toward its next flakes.
+pub fn Surface.raise_damage_to(edit self, damage_mm2: F64, now: Int) {
+  proved require damage_mm2 >= @damage_mm2
+
+  @damage_mm2 = damage_mm2
   if @failed_at is none and @damage_mm2 >= @part.failure_mm2 { @failed_at = now }
 }
 
