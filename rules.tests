@@ -3,6 +3,7 @@
 import math { pi }
 import ./flakes { Gearbox }
 import ./model/circuit { Passage, Zone }
+import ./model/curve { Point }
 import ./model/debris { Particle, State }
 import ./model/design { Design, Leg }
 import ./model/drift { Oil }
@@ -46,6 +47,7 @@ table Routing | flows: [F64; 4] {
   dry         | [0.0, 0.0, 0.0, 0.0]
 }
 
+type PartNumber = Int where 0 <= it < 3
 type PlugNumber = Int where 0 <= it < 3
 type FilterNumber = Int where 0 <= it < 2
 
@@ -55,6 +57,8 @@ type Step =
   | change_oil
   | clean_plug(PlugNumber)
   | replace_filter(FilterNumber)
+  // The pit is this many hundredths of a mm² more than the part's damage.
+  | start_pit(PartNumber, u8)
 
 // Looking at every particle in every second costs the square of a life's length.
 type Life = List<Step> where it.size <= 40
@@ -67,6 +71,8 @@ fn perform(edit gearbox: Gearbox, step: Step) {
     :change_oil => gearbox.change_oil()
     :clean_plug(plug) => gearbox.clean_plug(plug)
     :replace_filter(filter) => gearbox.replace_filter(filter)
+    :start_pit(part, hundredths) =>
+      gearbox.start_pit(part, gearbox.report().parts[part].damage_mm2 + F64(hundredths) / 100.0)
   }
 }
 
@@ -207,12 +213,65 @@ test "a service drains what's in that one thing, and nothing else" (steps: List<
         :change_oil => was.state is :suspended(_)
         :clean_plug(plug) => was.state == :caught(:plug(plug))
         :replace_filter(filter) => was.state == :caught(:filter(filter))
-        :fly(_, _) | :route(_) => false
+        :fly(_, _) | :route(_) | :start_pit(_, _) => false
       }
 
       Particle { ..was, state: if is_drained { :drained } else { was.state } }
     })
   }
+}
+
+test "a pit changes just its own part's damage and failure, and never repairs it" (
+  steps: Life,
+  part: PartNumber,
+  hundredths: i8,
+  seed: u64,
+) {
+  design = busy_design()
+  var gearbox = Gearbox.new(design, seed)
+  for step in steps { perform(edit gearbox, step) }
+
+  particles = copy gearbox.particles()
+  var expected = gearbox.report()
+  area_mm2 = expected.parts[part].damage_mm2 + F64(hundredths) / 100.0
+  if hundredths < 0 {
+    expect gearbox.start_pit(part, area_mm2) fails Problem { index: part, .. }
+  } else {
+    gearbox.start_pit(part, area_mm2)
+    expected.parts[part].damage_mm2 = area_mm2
+    if area_mm2 >= design.parts[part].failure_mm2 {
+      expected.parts[part].failed_at = expected.parts[part].failed_at else expected.seconds
+    }
+  }
+
+  expect gearbox.report() == expected and gearbox.particles() == particles
+}
+
+test "pits before the first flight give just what initial damage does" (
+  hundredths: [u8; 3],
+  steps: Life,
+  seed: u64,
+) {
+  // The wear has to depend on the damage, or the pits would make no difference to the particles.
+  var design = busy_design()
+  for edit part in design.parts {
+    part.wear = [Point { x: 0.0, y: 0.0 }, Point { x: 2.0, y: 100.0 }]
+  }
+
+  var pitted = Gearbox.new(design, seed)
+  for at, edit part in design.parts {
+    part.initial_mm2 = F64(hundredths[at]) / 100.0
+    pitted.start_pit(at, part.initial_mm2)
+  }
+
+  var made = Gearbox.new(design, seed)
+  for step in [Step.fly(100, false)] + steps {
+    expect pitted.report() == made.report()
+    perform(edit pitted, step)
+    perform(edit made, step)
+  }
+
+  expect pitted.report() == made.report() and pitted.particles() == made.particles()
 }
 
 test "splitting the flying into more calls changes nothing" (steps: List<Step>, seed: u64) {
