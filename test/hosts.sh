@@ -16,6 +16,9 @@ compile() {
 compile hosts/c/test_api.c dist/test_api
 dist/test_api
 
+compile hosts/c/test_pits.c dist/test_pits
+dist/test_pits
+
 compile hosts/c/test_studies.c dist/test_studies
 dist/test_studies
 
