@@ -119,6 +119,7 @@ the demo's. It holds one gearbox at a time. A million records took 116 MB, befor
 - **Oil.** Each zone is well mixed. A particle either leaves with the flow or sinks at its Stokes
   speed, and flowing oil may lift it again.
 - **Dents.** A particle that enters a zone may dent the other parts there, which adds to their damage.
+- **Pits** set a part's damage, at any time. Like initial damage, a pit sheds nothing itself.
 - **Plugs** catch only magnetic flakes. One warns while a flake on it is at least as large as its
   gap, or while the sum of the sizes on it, times its `reach_percent`, is at least its gap.
 - **Filters** catch any metal until they're full, and are then bypassed.
@@ -158,6 +159,10 @@ unproved.
   thing, and no others. Any plug or filter of the design can be serviced, which leaves the other
   plugs and filters as they were. No service, nor `set_flows`, moves the clock, changes a part, or
   changes how long a particle that it leaves has still to wait for its next move.
+- **Pits.** `start_pit` accepts just a part of the design and an area from that part's damage up to
+  1e9, which becomes its damage. If that makes the part fail, it fails at the present time, and an
+  earlier failure keeps its time. Nothing else changes: not the clock, a particle, a plug, a filter
+  or another part, nor the part's own dents or what it has worn toward its next flakes.
 - **Your input.** A new gearbox has just the design that you gave, and `set_flows` gives each
   passage the flow that you gave. A call that refuses your input changes nothing.
 - **Every trial once.** A study that isn't refused has one record for each layout, pit and seed, in
@@ -178,6 +183,7 @@ The proofs say what can't happen to a particle, and not that anything does. Thes
 - That a trial's gearbox is made, flown, serviced and stopped just as it would be by hand, and that
   its catch is from the flight in which the plug first warned. by_hand.tests compares studies with
   a plain model.
+- That a gearbox pitted before its first flight flies just as one with that initial damage does.
 - Which designs, flows and studies are accepted, and which fault a refusal names.
 - That a seed repeats its results, however the flying is split into calls.
 - The calls from C, that a report takes no longer with more particles, and a study's speed and

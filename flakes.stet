@@ -8,14 +8,14 @@ import ./model/debris {
   stays_within,
 }
 import ./model/design { Design, Leg }
-import ./model/machine { Machine, keeps_waits, stands_still }
+import ./model/machine { Machine, changes_only_part, keeps_waits, stands_still }
 import ./model/problem { Problem, StudyProblem, insist }
 import ./model/report { Report, filter_reports, part_reports, plug_reports }
 import ./model/study { Findings, Study }
 import ./model/times { records_times }
 import ./model/traps { empties, load_mm2 }
 import ./model/travel { journey_goes_on, most_passages, pumped_seconds, went_with_flow }
-import ./model/wear { keeps_damage }
+import ./model/wear { is_pitted, keeps_damage }
 
 // The claims that hold for every call are on Machine, and each export repeats them. If they were
 // on this type, flakes.h would call them unproved, as it does with any `claim every method`.
@@ -179,6 +179,24 @@ export fn Gearbox.start_pit(edit self, part: Int, area_mm2: F64) fails Problem {
 
   // **No repair.**
   claim keeps_damage(old @machine.surfaces, @machine.surfaces)
+
+  // Any part of the design takes any area from its present damage up to 1e9, at any time. Anything
+  // else is refused, and changes nothing.
+  claim if 0 <= part < old @machine.surfaces.size
+      and old @machine.surfaces[part].damage_mm2 <= area_mm2 <= 1.0e9 {
+    succeeds
+      and is_pitted(
+        old @machine.surfaces[part],
+        @machine.surfaces[part],
+        area_mm2,
+        @machine.seconds,
+      )
+  } else {
+    fails and identical(self, old self)
+  }
+
+  // It takes no time, makes or moves no particle, and changes no other part, plug or filter.
+  claim changes_only_part(old @machine, @machine, part)
 
   @machine.start_pit(part, area_mm2)
 }

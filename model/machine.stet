@@ -75,6 +75,18 @@ pub spec fn keeps_waits(before: Machine, after: Machine) -> Bool {
   identical(after.drift, before.drift)
 }
 
+// Nothing has changed but this part's surface.
+pub spec fn changes_only_part(before: Machine, after: Machine, part: Int) -> Bool {
+  keeps_design(before, after)
+    and keeps_waits(before, after)
+    and after.seconds == before.seconds
+    and identical(after.circuit, before.circuit)
+    and identical(after.traps, before.traps)
+    and identical(after.debris, before.debris)
+    and identical(after.rng, before.rng)
+    and every at, was in before.surfaces { at == part or identical(after.surfaces[at], was) }
+}
+
 // Whether it has just this design, with no particles, no warnings and only the initial damage.
 pub spec fn Machine.is_new(self, design: Design) -> Bool {
   identical(@oil, design.oil)

@@ -98,6 +98,17 @@ pub spec fn keeps_parts(before: [Surface], after: [Surface]) -> Bool {
   after.size == before.size and every at, was in before { identical(after[at].part, was.part) }
 }
 
+// Its damage is the pit's area, and if that makes it fail, it does so `now`. Its dents, and what it
+// has worn and shed, are as they were.
+pub spec fn is_pitted(before: Surface, after: Surface, area_mm2: F64, now: Int) -> Bool {
+  fails_now = before.failed_at is none and area_mm2 >= before.part.failure_mm2
+  identical(after.damage_mm2, area_mm2)
+    and after.failed_at == (if fails_now { some(now) } else { before.failed_at })
+    and after.dents == before.dents
+    and identical(after.worn_mm2, before.worn_mm2)
+    and identical(after.sheddings, before.sheddings)
+}
+
 pub fn Surface.new(part: Part) -> Surface {
   require part.initial_mm2 >= 0.0
 
