@@ -153,31 +153,33 @@ unproved.
   bypassed exactly when that reaches its capacity. Each part is listed with its own damage, dents
   and counts of particles, and has failed exactly when its damage has reached its limit.
 - **Times.** A warning, bypass or failure that begins during `fly` gets one time, within that call,
-  and flying changes no earlier time. Valid legs are flown in full, unless `max_particles` is
-  reached.
-- **Services.** `change_oil`, `clean_plug` and `replace_filter` drain all the particles in that one
-  thing, and no others. Any plug or filter of the design can be serviced, which leaves the other
-  plugs and filters as they were. No service, nor `set_flows`, moves the clock, changes a part, or
-  changes how long a particle that it leaves has still to wait for its next move.
-- **Pits.** `start_pit` accepts just a part of the design and an area from that part's damage up to
-  1e9, which becomes its damage. If that makes the part fail, it fails at the present time, and an
-  earlier failure keeps its time. Nothing else changes: not the clock, a particle, a plug, a filter
-  or another part, nor the part's own dents or what it has worn toward its next flakes.
-- **Your input.** A new gearbox has just the design that you gave, and `set_flows` gives each
+  and flying changes no earlier time. The clock moves on by the whole length of valid legs, unless
+  `max_particles` is reached.
+- **Services.** `change_oil` drains all the suspended particles, and leaves the settled ones.
+  `clean_plug` and `replace_filter` empty any one plug or filter of the design, and leave the others
+  as they were. These calls drain nothing else. They and `set_flows` take no time, change no part,
+  and don't restart any remaining particle's wait for its next move.
+- **Pits.** `start_pit` sets any part's damage to any area from its present damage up to 1e9, and
+  refuses anything else. If that makes the part fail, it fails at the present time, and an earlier
+  failure keeps its time. Nothing else changes: not the clock, a particle, a plug, a filter or
+  another part, nor the part's own dents or what it has worn toward its next flakes.
+- **Your input.** A new gearbox holds an exact copy of your design, and `set_flows` gives each
   passage the flow that you gave. A call that refuses your input changes nothing.
 - **Every trial once.** A study that isn't refused has one record for each layout, pit and seed, in
   that order. A record's failure and warning depend on no other layout, pit or seed in the study.
-  The code that flies a trial picks the first of each that its gearbox recorded, with ties to the
+  The code that flies a trial picks its gearbox's first failure and first warning, with ties to the
   earlier part or plug.
 - **No false notice.** A trial's notice and outcome follow from its own two times, and from whether
   it was stopped. A warning at or after the first failure gives no notice.
 - **True summaries.** Each layout and pit has one summary, whose counts and four notices follow from
   its own records alone, and whose counts add up to the seeds. The ranking lists each layout once,
-  in the order that the summaries give.
+  by most timely trials, then fewest missed, fewest plugs and your order.
 
-The proofs say what can't happen to a particle, and not that anything does. These are only tested:
-- That parts wear, shed and are dented, that particles move and are caught, and at what rates.
-  rates.tests compares them with numbers that were worked out by hand.
+The proofs don't say that anything wears, sheds or moves, so a gearbox that never shed a flake
+would meet them all. These are only tested:
+- That parts wear and are dented, and that particles move and are caught, at the rates that your
+  design and each leg give. rates.tests compares them with numbers that were worked out by hand.
+- That worn metal comes off as flakes, when it does, and that their sizes are the ones you listed.
 - That flowing oil never leaves a particle stranded, where its zone's `lift` lets it rise.
 - That a time is the exact second within a longer call, and the formula for a catch's area.
 - That a trial's gearbox is made, flown, serviced and stopped just as it would be by hand, and that
