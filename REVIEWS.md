@@ -73,3 +73,61 @@ notices of hours.
   with no services. A pit of 1 mm² in the planet bearing was then refused for 16 of seeds 0 to 19,
   since dents had already started it wearing. A caller that gives up on a refusal keeps just the
   four least damaged gearboxes.
+
+## 2027-01-09, at 37f766a
+A second review of the same code, which looked where the first didn't. The four bugs above are still
+open. I called the released library from C, and these gave nothing wrong:
+- 3,000 random oil networks of 20,000 flakes each, against the chances worked out in a separate
+  model. They had changing legs and flows, stopped pumps, dry passages, sludge and services. The
+  counts in every zone, plug and filter agreed to within sampling error.
+- A study of a million seeds, in which each trial was a coin toss. Nearby seeds were unrelated.
+- One study shared by four threads, a gearbox handed from thread to thread, and a caller with other
+  floating-point modes. Each gave the same results. The header also compiles as C++.
+- A study inside `flakes_TRY`, under 143 memory limits. It returned or stopped each time, and the
+  sanitizers found nothing.
+- The demo's study with the largest `max_flights` and `max_particles`, with no filter, with a small
+  one, and with slow wear in the sound parts.
+
+### Bugs, worst first
+**5. A wear curve given as a long table turns seconds into minutes.**
+- Input: the demo's study. List each part's `wear` as the very same curve, with a point at every
+  0.01 mm² from 0 to its `failure_mm2`. That's 3,001 to 8,001 points, as a C program might tabulate
+  from a growth law or a bench test. Nothing limits a curve's length.
+- Right answer: the same findings, in about the same time. The gearbox, the flying and the particles
+  are the same, and README.md says "Only suspended particles cost time".
+- What it did: every failure and warning came at the same second, but the study took over 20 times
+  as long.
+
+  | Points in each `wear` | Time |
+  |-|-|
+  | 3, as in the demo | 13 s |
+  | 301 to 801, every 0.1 mm² | 56 s |
+  | 3,001 to 8,001, every 0.01 mm² | 305 s |
+
+- Likewise, but less so, the same flight as 3,600 legs of a second, as a flight recorder would give
+  it, took 70 s.
+
+**6. Flows that differ by just 1% are accepted or refused according to their scale.** This is minor,
+since the refusal is plain to see.
+- Input: two zones, with one passage of 10 L/min from the first to the second, and three of 3.3 back.
+- Right answer: accepted. The flows are 10 and 9.9, and NOTES.md says that they "need only agree to
+  within 1%", "since measured flows are rounded".
+- What it did: it refused them with "zone 0: the flows in and out must agree to within 1%". It also
+  refused three of 0.33 for 1, and of 6.6 for 20. It accepted three of 33 for 100, and of 9.9 for 30.
+
+### For the owner to decide
+- **Should a study rank layouts when many of its trials ended before a failure?** It does, by the
+  rule in NOTES.md, in which an early warning counts for nothing until a part fails. Give the demo's
+  study 200 flights at most, in place of 1,000. "Input and mast drains" falls from first place to
+  last, though it warned in all 40 trials of a pitted pinion or mast bearing. It's then below "after
+  the filter", which gave no notice in any trial. A `max_particles` of 400 gives that ranking too.
+  The summaries count those trials as `warned_only` or `cut_short`, but the ranking shows no sign.
+- **Should a flake be able to dent a neighbor in the zone where it's shed?** NOTES.md says that it
+  can't until it comes around again, which a good filter prevents. So the nearest part is the safest.
+  In the demo, a pitted mast bearing gives the planet bearing downstream 21 to 39 dents in 230
+  flights, over seeds 0 to 19. Move the planet bearing into the mast's own zone, and it gets none.
+  With a plug at the pump inlet, the first failure then comes at 327 hours in place of a mean of
+  256, and 17 of 20 trials are timely in place of 5.
+- **Should the demo's last trial follow its cleaning interval?** `compare_plugs 1 1` begins "Flights
+  between plug cleanings: 1", and ends by listing 16 flakes "On the plug". That last trial never
+  cleans its plug, and doesn't say so. Cleaned after each earlier flight, the plug has none.
