@@ -83,7 +83,8 @@ each gearbox, report and message once, and use a gearbox on one thread at a time
 ## Compare layouts
 Plugs compete for the same flakes, and a few seeds mislead. So `flakes_run_study` flies a new
 gearbox for each layout, pit and seed, up to a million trials in all.
-[compare_plugs.c](hosts/c/compare_plugs.c) shows the call.
+[demo_study.h](hosts/c/demo_study.h) has a study, and [compare_plugs.c](hosts/c/compare_plugs.c)
+shows the call.
 
 A `flakes_Study` has a design (whose own plugs are ignored), layouts of plugs, pits, a range of
 seeds, the notice that you need and a schedule. The schedule is one flight, the most flights to fly,

@@ -1,5 +1,6 @@
 // Compares layouts of magnetic plugs in a made-up helicopter gearbox. Each trial fits one layout,
 // starts a pit in one part, and repeats a flight until something fails.
+#include "demo_study.h"
 #include "flakes.h"
 #include "helicopter.h"
 #include "lists.h"
@@ -9,23 +10,8 @@
 #include <stdlib.h>
 #include <string.h>
 
-enum { DEFAULT_SEEDS = 20, NEEDED_HOURS = 10, MAX_FLIGHTS = 1000, FLIGHTS_PER_OIL_CHANGE = 50 };
-
 static const char *const part_names[] = {
     "input pinion", "planet bearing", "mast bearing", "bronze cage"};
-
-static flakes_Pit pits[] = {{PINION, 1}, {PLANET_BEARING, 1}, {MAST_BEARING, 1}, {BRONZE_CAGE, 1}};
-
-#define LAYOUT(...) {LIST(((flakes_Plug[]){__VA_ARGS__}))}
-
-static const char *const layout_names[] = {
-    "input drain", "mast drain", "planet drain", "pump inlet", "after the filter",
-    "input and mast drains"};
-
-static flakes_Layout layouts[COUNT(layout_names)] = {
-    LAYOUT(PLUG(INPUT_DRAIN)), LAYOUT(PLUG(MAST_DRAIN)), LAYOUT(PLUG(PLANET_DRAIN)),
-    LAYOUT(PLUG(PUMP_INLET)), LAYOUT(PLUG(PLANET_JET)), LAYOUT(PLUG(INPUT_DRAIN), PLUG(MAST_DRAIN)),
-};
 
 static void give_up(flakes_Text message) {
   fprintf(stderr, "%.*s\n", (int)message.size, message.data);
@@ -53,13 +39,8 @@ static void print_table(const char *title, flakes_SummaryList summaries,
 }
 
 static void print_comparison(int64_t seeds, int64_t flights_per_cleaning) {
-  flakes_Study study = {
-      .design = helicopter, .layouts = LIST(layouts), .pits = LIST(pits),
-      .first_seed = 0, .seed_count = seeds, .needed_notice_seconds = NEEDED_HOURS * 3600,
-      .schedule = {.flight = LIST(flight), .max_flights = MAX_FLIGHTS,
-                   .flights_per_oil_change = FLIGHTS_PER_OIL_CHANGE,
-                   .flights_per_plug_cleaning = flights_per_cleaning},
-  };
+  flakes_Study study = demo_study(seeds);
+  study.schedule.flights_per_plug_cleaning = flights_per_cleaning;
 
   flakes_FindingsOrStudyProblem result = flakes_run_study(&study);
   if (result.kind == flakes_FindingsOrStudyProblem_failed) {
