@@ -1,0 +1,116 @@
+// Gives the demo's study its inputs in other forms, which should change neither its findings nor
+// its time by much.
+#include "demo_study.h"
+#include "flakes.h"
+#include "helicopter.h"
+#include "lists.h"
+#include <assert.h>
+#include <math.h>
+#include <stdio.h>
+#include <stdlib.h>
+#include <string.h>
+#include <time.h>
+
+static flakes_Findings run_seed(flakes_Study study, int64_t seed, clock_t *total) {
+  study.first_seed = seed;
+  study.seed_count = 1;
+  clock_t start = clock();
+  flakes_FindingsOrStudyProblem result = flakes_run_study(&study);
+  *total += clock() - start;
+  assert(result.kind == flakes_FindingsOrStudyProblem_ok);
+  return result.ok;
+}
+
+// The varied study may take twice the plain one's time, and `check` gets each pair of records. The
+// times are the processor's, and the two take turns by seed, so a busy machine slows both alike.
+static void compare(const char *title, flakes_Study plain, flakes_Study varied,
+                    void check(flakes_Trial, flakes_Trial)) {
+  clock_t plain_time = 0, varied_time = 0;
+  for (int64_t seed = 0; seed < plain.seed_count; seed++) {
+    flakes_Findings a = run_seed(plain, seed, &plain_time), b = run_seed(varied, seed, &varied_time);
+    for (size_t i = 0; i < a.trials.size; i++) check(a.trials.data[i], b.trials.data[i]);
+    flakes_drop_Findings(&a);
+    flakes_drop_Findings(&b);
+  }
+  fprintf(stderr, "%s: %.2f times as long\n", title, (double)varied_time / plain_time);
+  assert(varied_time <= 2 * plain_time);
+}
+
+static void check_same_record(flakes_Trial a, flakes_Trial b) {
+  assert(a.outcome == b.outcome && a.failure.is_some && b.failure.is_some);
+  assert(a.failure.value.seconds == b.failure.value.seconds);
+  assert(a.failure.value.part == b.failure.value.part);
+  assert(a.notice_seconds.value == b.notice_seconds.value && a.warning.is_some == b.warning.is_some);
+  if (!a.warning.is_some) return;
+
+  flakes_Warning x = a.warning.value, y = b.warning.value;
+  assert(x.seconds == y.seconds && x.plug == y.plug && x.caught.size == y.caught.size);
+  assert(memcmp(x.caught.data, y.caught.data, x.caught.size * sizeof(flakes_Tally)) == 0);
+}
+
+// The study's parts are static, and last until the next call.
+static flakes_Study with_own_parts(flakes_Study study) {
+  static flakes_Part parts[COUNT(sound_parts)];
+  memcpy(parts, sound_parts, sizeof parts);
+  study.design.parts = (flakes_PartList)LIST(parts);
+  return study;
+}
+
+enum { PINION_SEEDS = 200, MOST_COPIES = 21 };
+
+// A plug at the input drain, and a pitted pinion.
+static flakes_Study pinion_study(void) {
+  flakes_Study study = demo_study(PINION_SEEDS);
+  study.layouts.size = study.pits.size = 1;
+  return study;
+}
+
+// Lists each row of flake sizes many times, evenly from `spread` below its size to `spread` above.
+static flakes_Study in_more_rows(int copies, double spread) {
+  static flakes_FlakeSize rows[COUNT(sound_parts)][COUNT(spall) * MOST_COPIES];
+  flakes_Study study = with_own_parts(pinion_study());
+  for (size_t at = 0; at < COUNT(sound_parts); at++) {
+    flakes_FlakeSizeList plain = sound_parts[at].flakes;
+    for (size_t i = 0; i < plain.size * copies; i++) {
+      flakes_FlakeSize row = plain.data[i % plain.size];
+      double scale = 1 - spread + 2 * spread * (i / plain.size) / (copies - 1);
+      rows[at][i] = (flakes_FlakeSize){llround(row.size_um * scale), row.share};
+    }
+    study.design.parts.data[at].flakes = (flakes_FlakeSizeList){rows[at], plain.size * copies, 0};
+  }
+  return study;
+}
+
+static void test_repeated_rows_give_the_same_records(void) {
+  compare("each size listed 20 times", pinion_study(), in_more_rows(20, 0), check_same_record);
+}
+
+static int64_t plain_notices[PINION_SEEDS], spread_notices[PINION_SEEDS];
+
+static void keep_notices(flakes_Trial plain, flakes_Trial spread) {
+  assert(plain.notice_seconds.is_some && spread.notice_seconds.is_some);
+  plain_notices[plain.seed] = plain.notice_seconds.value;
+  spread_notices[spread.seed] = spread.notice_seconds.value;
+}
+
+static int by_value(const void *a, const void *b) {
+  int64_t x = *(const int64_t *)a, y = *(const int64_t *)b;
+  return (x > y) - (x < y);
+}
+
+static int64_t median(int64_t *notices) {
+  qsort(notices, PINION_SEEDS, sizeof *notices, by_value);
+  return notices[PINION_SEEDS / 2 - 1];
+}
+
+static void test_a_histogram_gives_about_the_same_notice(const char *title, int copies) {
+  compare(title, pinion_study(), in_more_rows(copies, 0.1), keep_notices);
+  int64_t plain = median(plain_notices), spread = median(spread_notices);
+  fprintf(stderr, "  median notice: %.1f hours, against %.1f\n", spread / 3600.0, plain / 3600.0);
+  assert(plain > 0 && llabs(spread - plain) * 10 <= plain);
+}
+
+int main(void) {
+  test_repeated_rows_give_the_same_records();
+  test_a_histogram_gives_about_the_same_notice("each size spread over 21", 21);
+}
