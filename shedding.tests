@@ -3,7 +3,7 @@
 import math { pi }
 import ./flakes { Gearbox }
 import ./model/debris { Particle }
-import ./model/design { Design }
+import ./model/design { Design, Leg }
 import ./model/samples { cruise, flat, plug_a, rig }
 import ./model/wear { FlakeSize, Part }
 
@@ -41,5 +41,68 @@ test "the demo's sizes add up to all that has worn, and each has its share" {
   for (size_um, share) in shares {
     shed_mm2 = area_mm2(gearbox.particles().filter(particle => particle.size_um == size_um))
     expect shed_mm2.is_near(share * 100.0, share * 10.0)
+  }
+}
+
+// Few sizes and many rows, so that sizes often repeat. The shares are whole, so they add exactly.
+type Tens = Int where 10 <= it <= 50
+type Share = Int where 1 <= it <= 1000
+type Listing = List<(Tens, Share)> where 1 <= it.size <= 60
+
+fn rows_of(listing: Listing) -> List<FlakeSize> {
+  listing.map(((tens, share)) => row(tens * 10, F64(share)))
+}
+
+fn largest_mm2(rows: [FlakeSize]) -> F64 {
+  disc_mm2(rows.map(each => each.size_um).max() else panic("a listing has a row"))
+}
+
+test "in every second, what has worn comes off as listed flakes, to within one of the largest" (
+  listing: Listing,
+  torque_percents: [u8; 40],
+) {
+  rows = rows_of(listing)
+  var gearbox = rig_shedding(rows)
+  for percent in torque_percents {
+    worn_mm2 = gearbox.report().parts[0].damage_mm2 - 1.0
+    gearbox.fly([Leg { ..cruise(1), torque: F64(percent) / 100.0 }])
+    expect -1.0e-9 <= worn_mm2 - area_mm2(gearbox.particles()) < largest_mm2(rows)
+  }
+
+  expect gearbox.particles().all(particle => rows.any(each => each.size_um == particle.size_um))
+}
+
+test "rows in any order shed as one row for each size does, with its shares added" (
+  listing: Listing,
+) {
+  rows = rows_of(listing)
+  merged = List
+    .filled_by(
+      501,
+      size_um => row(size_um, rows.filter(each => each.size_um == size_um).sum(each => each.share)),
+    )
+    .filter(each => each.share > 0.0)
+
+  var listed = rig_shedding(rows), plain = rig_shedding(merged)
+  listed.fly([cruise(300)])
+  plain.fly([cruise(300)])
+  expect listed.particles() == plain.particles() and listed.report() == plain.report()
+}
+
+// A listing that shed its small sizes first would pass the tests above, and still warn late.
+test "early or late, the sizes up to any one have their share, to within a few large flakes" (
+  listing: Listing,
+) {
+  rows = rows_of(listing)
+  var gearbox = rig_shedding(rows, largest_mm2(rows))
+  for seconds in [10, 20, 70, 200] {
+    gearbox.fly([cruise(seconds)])
+    worn_mm2 = F64(gearbox.report().seconds - 1) * largest_mm2(rows)
+    for limit in rows {
+      share = rows.filter(each => each.size_um <= limit.size_um).sum(each => each.share)
+        / rows.sum(each => each.share)
+      shed_mm2 = area_mm2(gearbox.particles().filter(each => each.size_um <= limit.size_um))
+      expect shed_mm2.is_near(share * worn_mm2, 5.0 * largest_mm2(rows))
+    }
   }
 }
