@@ -29,6 +29,9 @@
     plug or filter.
 12. Pitting an undamaged part before the first flight gives exactly the results of a design with
     that initial damage.
+13. What wears away comes off as flakes, however the sizes are listed. Once a second's flakes have
+    come off, the area worn before that second but not yet shed is less than one flake of the part's
+    largest size, unless the particle limit stopped them. A part never sheds more than it has worn.
 
 ## Other rules
 - Flakes smaller than the gap bridge it as a chain, in which even the largest counts only for the

@@ -22,7 +22,7 @@ about ten seconds, and [its output](hosts/c/compare_plugs.txt) begins:
     plugs                    input pinion  planet bearing    mast bearing     bronze cage
     input drain                        20               0               0               0
     mast drain                          0               0              20               0
-    planet drain                        0               2              19               0
+    planet drain                        0               8              20               0
     pump inlet                         20               0               5               0
     after the filter                    0               0               0               0
     input and mast drains              20               0              20               0
@@ -117,6 +117,13 @@ the demo's. It holds one gearbox at a time. A million records took 116 MB, befor
 - **Curves** are straight between their points, and level beyond their ends.
 - **Wear.** Damage is an area, which grows by the part's curve with each load cycle. What wears away
   comes off as discs, a tenth as thick as they're wide.
+- **Shedding.** A part's flakes come off one after another, each in the second after the worn area
+  covers it and all those before it. So a part never sheds more than it has worn, and holds back
+  less than one flake of its largest size.
+- **Sizes.** Rows of the same size act as one, with their shares added. Each share of the area is
+  turned into a share of the number of flakes, and these are laid from 0 to 1, smallest size first.
+  Flake n has the size at the fractional part of n × 0.618…, the golden ratio less 1. That spreads
+  the sizes evenly from the start, gives each its share over a long run, and doesn't use the seed.
 - **Oil.** Each zone is well mixed. A particle either leaves with the flow or sinks at its Stokes
   speed, and flowing oil may lift it again.
 - **Dents.** A particle that enters a zone may dent the other parts there, which adds to their damage.
@@ -180,7 +187,8 @@ The proofs don't say that anything wears, sheds or moves, so a gearbox that neve
 would meet them all. These are only tested:
 - That parts wear and are dented, and that particles move and are caught, at the rates that your
   design and each leg give. rates.tests compares them with numbers that were worked out by hand.
-- That worn metal comes off as flakes, when it does, and that their sizes are the ones you listed.
+- That worn metal comes off as flakes, when it does, and that their sizes are the ones you listed,
+  in their shares, however they're listed. shedding.tests tries drawn lists of sizes.
 - That flowing oil never leaves a particle stranded, where its zone's `lift` lets it rise.
 - That a time is the exact second within a longer call, and the formula for a catch's area.
 - That a trial's gearbox is made, flown, serviced and stopped just as it would be by hand, and that

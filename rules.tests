@@ -340,10 +340,13 @@ table Extreme | amount: F64 | positive: F64 | chance: F64 | size_um: Int {
   most        | 1.0e9       | 1.0e9         | 1.0         | 1_000_000_000
 }
 
+type Mix = List<(Extreme, Extreme)> where 1 <= it.size <= 3
+
 test "no mix of extreme numbers panics or overflows" (
   oil: [Extreme; 2],
   zone: [Extreme; 4],
-  part: [Extreme; 7],
+  part: [Extreme; 5],
+  flakes: Mix,
   leg: [Extreme; 3],
   trap: [Extreme; 4],
 ) {
@@ -354,8 +357,11 @@ test "no mix of extreme numbers panics or overflows" (
     rpm: part[2].amount,
     wear: flat(part[3].amount),
     load_exponent: 20.0,
-    flakes: [FlakeSize { size_um: part[4].size_um, share: part[5].positive }],
-    dent_factor: part[6].amount,
+    flakes: flakes.map(((size, share)) => FlakeSize {
+      size_um: size.size_um,
+      share: share.positive,
+    }),
+    dent_factor: part[4].amount,
   }
 
   design = Design {

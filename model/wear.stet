@@ -7,7 +7,8 @@ import ./problem { insist }
 // A gear holds how many other gears it meshes with, and a bearing how many rollers it has.
 pub type Kind = gear(Int) | bearing(Int)
 
-// One size of flake that a part sheds. The worn area is divided in proportion to the shares.
+// One size of flake that a part sheds. The worn area is divided in proportion to the shares, and
+// rows of the same size act as one, with their shares added.
 pub data FlakeSize { size_um: Int, share: F64 }
 
 pub data Part {
@@ -71,9 +72,56 @@ pub fn flake_area_mm2(size_um: Int) -> F64 {
   pi / 4.0 * (size_mm * size_mm)
 }
 
-// A flake of one size comes off each time that another `interval_mm2` has worn away. So a young
-// spall sheds only small flakes, and the large ones come later.
-type Shedding { size_um: Size, interval_mm2: F64, count: Size = 0 }
+// By number, this fraction of a part's flakes are of this size or smaller.
+type Band { size_um: Size, fraction: F64 }
+
+// Returns a band for each size, from the smallest up. The last one's fraction is exactly 1.
+fn bands_of(flakes: [FlakeSize]) -> List<Band> {
+  var shares = Map<Int, F64>()
+  for flake in flakes { shares.get_or_insert(flake.size_um, 0.0) += flake.share }
+
+  var bands = List<Band>(), total = 0.0
+  for size_um in shares.keys().sorted() {
+    total += shares[size_um] / flake_area_mm2(size_um)
+    bands.push(Band { size_um, fraction: total })
+  }
+
+  for edit band in bands { band.fraction /= total }
+  bands
+}
+
+// Steps of the golden ratio cover the range from 0 to 1 evenly, however few are taken. So a young
+// spall already sheds the listed mix, and similar mixes shed similar flakes.
+const golden_step = 0.618_033_988_749_895
+
+// A part's flakes come off one after another, each as soon as the wear covers it and all before it.
+type Shedding {
+  bands: List<Band>,
+  // The next flake is this far through the bands, from 0 to below 1.
+  place: F64 = 0.0,
+  next_um: Size = 0,
+  // The sum of the squares of the sizes so far, including the next. A sum of areas would drift.
+  total_um2: i128 = 0,
+  // The worn area at which the next flake comes off.
+  due_mm2: F64 = 0.0,
+}
+
+fn Shedding.new(flakes: [FlakeSize]) -> Shedding {
+  var shedding = Shedding { bands: bands_of(flakes) }
+  shedding.advance()
+  shedding
+}
+
+fn Shedding.advance(edit self) {
+  @place += golden_step
+  if @place >= 1.0 { @place -= 1.0 }
+  @next_um = @bands[@bands.partition_point(band => band.fraction <= @place)].size_um
+  @total_um2 += @next_um * @next_um
+
+  // It's counted in flakes of the largest size, which is a whole number if that's the only size.
+  largest_um = @bands[@bands.size - 1].size_um
+  @due_mm2 = F64(@total_um2) / F64(largest_um * largest_um) * flake_area_mm2(largest_um)
+}
 
 pub type Surface {
   pub readonly part: Part,
@@ -82,7 +130,7 @@ pub type Surface {
   pub readonly dents: Size = 0,
   // The damage that has grown under load, which is what turns into flakes.
   worn_mm2: F64 = 0.0,
-  sheddings: List<Shedding>,
+  shedding: Shedding,
 }
   claim @damage_mm2 >= 0.0
   claim (@failed_at is not none) == (@damage_mm2 >= @part.failure_mm2)
@@ -106,20 +154,14 @@ pub spec fn is_pitted(before: Surface, after: Surface, area_mm2: F64, now: Int) 
     and after.failed_at == (if fails_now { some(now) } else { before.failed_at })
     and after.dents == before.dents
     and identical(after.worn_mm2, before.worn_mm2)
-    and identical(after.sheddings, before.sheddings)
+    and identical(after.shedding, before.shedding)
 }
 
 pub fn Surface.new(part: Part) -> Surface {
   require part.initial_mm2 >= 0.0
 
-  all_shares = part.flakes.sum(flake => flake.share)
-  sheddings = part.flakes.map(flake => Shedding {
-    size_um: flake.size_um,
-    interval_mm2: flake_area_mm2(flake.size_um) * all_shares / flake.share,
-  })
-
   failed_at: Int? = if part.initial_mm2 >= part.failure_mm2 { 0 } else { none }
-  Surface { part, damage_mm2: part.initial_mm2, failed_at, sheddings }
+  Surface { part, damage_mm2: part.initial_mm2, failed_at, shedding: Shedding.new(part.flakes) }
 }
 
 // Wears the surface for the second that ends at `now`.
@@ -149,15 +191,13 @@ pub fn Surface.raise_damage_to(edit self, damage_mm2: F64, now: Int) {
   if @failed_at is none and @damage_mm2 >= @part.failure_mm2 { @failed_at = now }
 }
 
-pub fn Surface.has_loose_flake(self) -> Bool {
-  @sheddings.any(shedding => shedding.is_due(@worn_mm2))
-}
+pub fn Surface.has_loose_flake(self) -> Bool { @worn_mm2 >= @shedding.due_mm2 }
 
 // Takes off a flake that has worn loose, and returns its size.
 pub fn Surface.take_flake(edit self) -> Size {
-  at = @sheddings.find_where(shedding => shedding.is_due(@worn_mm2)) else panic("no flake is loose")
-  @sheddings[at].count += 1
-  @sheddings[at].size_um
-}
+  require @has_loose_flake()
 
-fn Shedding.is_due(self, worn_mm2: F64) -> Bool { worn_mm2 >= F64(@count + 1) * @interval_mm2 }
+  size_um = @shedding.next_um
+  @shedding.advance()
+  size_um
+}

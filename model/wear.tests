@@ -49,8 +49,36 @@ test "the worn area is shared among the sizes" {
   ]
   sizes = loose_flakes(worn(Part { ..sample_gear(), flakes }, 1000))
 
-  // That's 7.5 mm² in discs of 0.785 mm², and 2.5 mm² in discs of 0.00785 mm².
-  expect sizes.sorted() == List.filled(318, 100) + List.filled(9, 1000)
+  // That's 7.07 mm² in discs of 0.785 mm², and 2.62 mm² in discs of 0.00785 mm². The rest of the
+  // 10 mm² is toward a large one.
+  expect sizes.sorted() == List.filled(333, 100) + List.filled(9, 1000)
+}
+
+test "flakes take their sizes in steps of the golden ratio through the mix" {
+  // These are equal in number, and the steps land on 0.62, 0.24, 0.85, 0.47, 0.09, 0.71 and so on.
+  flakes: List<FlakeSize> = [
+    FlakeSize { size_um: 200, share: 4.0 },
+    FlakeSize { size_um: 100, share: 1.0 },
+  ]
+  expect loose_flakes(worn(Part { ..sample_gear(), flakes }, 20))
+    == [200, 100, 200, 100, 100, 200, 100, 200, 200, 100]
+}
+
+test "with one size, a flake is loose just when the wear reaches its number times the area" (
+  less_one: u16,
+  share: u8,
+) {
+  size_um = Int(less_one) + 1
+  flakes: List<FlakeSize> = [FlakeSize { size_um, share: F64(share) + 0.1 }]
+  var surface = Surface.new(Part { ..sample_gear(), flakes })
+  for number in 1..=100 {
+    due_mm2 = F64(number) * flake_area_mm2(size_um)
+    surface.worn_mm2 = F64.from_bits(due_mm2.bits() - 1)
+    expect not surface.has_loose_flake()
+
+    surface.worn_mm2 = due_mm2
+    expect surface.take_flake() == size_um
+  }
 }
 
 test "the damage at the start sheds nothing" {

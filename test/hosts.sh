@@ -49,4 +49,4 @@ refuses 1 "the flights between services can't be negative" 3 -1
 sed -n '/^```c$/,/^```$/p' README.md | sed '/^```/d' > dist/first.c
 compile dist/first.c dist/first
 dist/first > dist/first.txt
-echo 'warned after 16.2 hours' | diff - dist/first.txt
+echo 'warned after 14.8 hours' | diff - dist/first.txt

@@ -4,19 +4,19 @@ Timely trials, by pitted part
 plugs                    input pinion  planet bearing    mast bearing     bronze cage
 input drain                         3               0               0               0
 mast drain                          0               0               3               0
-planet drain                        0               0               2               0
-pump inlet                          0               0               0               0
+planet drain                        0               0               1               0
+pump inlet                          1               0               0               0
 after the filter                    0               0               0               0
 input and mast drains               3               0               3               0
 
 Median hours of notice before the first failure, by pitted part
 plugs                    input pinion  planet bearing    mast bearing     bronze cage
-input drain                     129.3             0.0             0.0             0.0
-mast drain                        0.0             0.0           161.1             0.0
-planet drain                      0.0             0.0            12.9             0.0
+input drain                     131.7             0.0             0.0             0.0
+mast drain                        0.0             0.0           108.4             0.0
+planet drain                      0.0             0.0             0.0             0.0
 pump inlet                        0.0             0.0             0.0             0.0
 after the filter                  0.0             0.0             0.0             0.0
-input and mast drains           129.3             0.0           161.1             0.0
+input and mast drains           131.7             0.0           114.9             0.0
 
 Ranking
 1. input and mast drains
@@ -26,22 +26,24 @@ Ranking
 5. pump inlet
 6. after the filter
 
-A pitted mast bearing and a plug at the pump inlet, after 230 hours
+A pitted mast bearing and a plug at the pump inlet, after 234 hours
 part             damage mm2  dents  suspended  settled  on plug  in filter  drained
 input pinion            0.0      0          0        0        0          0        0
-planet bearing         30.7     24          0      103        4        190        0
-mast bearing           26.1      0          0       92       12        167        0
+planet bearing         30.5     33          0       97       10        186        0
+mast bearing           27.3      0          0       93        9        185        0
 bronze cage             0.0      0          0        0        0          0        0
 
 On the plug
-    50 um  planet bearing       4
-    50 um  mast bearing         4
-   150 um  mast bearing         7
+    50 um  planet bearing       5
+    50 um  mast bearing         5
+   150 um  planet bearing       4
+   150 um  mast bearing         3
+   400 um  planet bearing       1
    400 um  mast bearing         1
 
 Hidden in the filter
-    50 um  planet bearing     133
-    50 um  mast bearing       122
-   150 um  planet bearing      55
-   150 um  mast bearing        45
+    50 um  planet bearing     131
+    50 um  mast bearing       129
+   150 um  planet bearing      53
+   150 um  mast bearing        56
    400 um  planet bearing       2

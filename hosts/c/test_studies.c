@@ -46,24 +46,25 @@ static bool have_same_results(flakes_Trial a, flakes_Trial b) {
 
 static void test_a_trial_is_the_same_in_any_study(void) {
   flakes_Study study = study_of(&(flakes_Pit){PLANET_BEARING, 1}, 3);
+  study.first_seed = 13;
   flakes_Findings alone = run(&study);
-  int64_t notices[] = {0, 80733, 6610};
-  flakes_Outcome outcomes[] = {flakes_Outcome_missed, flakes_Outcome_timely, flakes_Outcome_late};
+  int64_t notices[] = {81138, 0, 6613};
+  flakes_Outcome outcomes[] = {flakes_Outcome_timely, flakes_Outcome_missed, flakes_Outcome_late};
   assert(alone.trials.size == 3);
-  for (int seed = 0; seed < 3; seed++) {
-    flakes_Trial trial = alone.trials.data[seed];
-    assert(trial.notice_seconds.is_some && trial.notice_seconds.value == notices[seed]);
-    assert(trial.outcome == outcomes[seed]);
+  for (int i = 0; i < 3; i++) {
+    flakes_Trial trial = alone.trials.data[i];
+    assert(trial.notice_seconds.is_some && trial.notice_seconds.value == notices[i]);
+    assert(trial.outcome == outcomes[i]);
   }
   assert(has_counts(alone.summaries.data[0], 1, 1, 1));
-  assert(has_notices(alone.summaries.data[0], (flakes_Notices){0, 0, 6610, 80733}));
+  assert(has_notices(alone.summaries.data[0], (flakes_Notices){0, 0, 6613, 81138}));
 
   flakes_Plug others[] = {PLUG(INPUT_DRAIN), PLUG(PUMP_INLET)};
   flakes_Layout layouts[] = {{LIST(others)}, {{NULL, 0, 0}}, {LIST(planet_drain)}};
   flakes_Pit pits[] = {{PINION, 5}, {PLANET_BEARING, 1}};
   study.layouts = (flakes_LayoutList)LIST(layouts);
   study.pits = (flakes_PitList)LIST(pits);
-  study.first_seed = 1;
+  study.first_seed = 14;
   study.seed_count = 2;
   flakes_Findings among = run(&study);
   assert(among.trials.size == 12);
@@ -76,8 +77,8 @@ static void test_a_trial_is_the_same_in_any_study(void) {
 static void test_two_hundred_seeds_with_and_without_cleaning(void) {
   flakes_Study study = study_of(&(flakes_Pit){MAST_BEARING, 1}, 200);
   flakes_Findings findings = run(&study);
-  assert(has_counts(findings.summaries.data[0], 190, 7, 3));
-  assert(has_notices(findings.summaries.data[0], (flakes_Notices){0, 70292, 171685, 491296}));
+  assert(has_counts(findings.summaries.data[0], 195, 3, 2));
+  assert(has_notices(findings.summaries.data[0], (flakes_Notices){0, 67784, 176613, 525484}));
   for (int seed = 0; seed < 200; seed++) {
     assert(findings.trials.data[seed].failure.value.part == PLANET_BEARING);
   }
@@ -85,7 +86,7 @@ static void test_two_hundred_seeds_with_and_without_cleaning(void) {
 
   study.schedule.flights_per_plug_cleaning = 25;
   findings = run(&study);
-  assert(has_counts(findings.summaries.data[0], 34, 23, 143));
+  assert(has_counts(findings.summaries.data[0], 28, 24, 148));
   flakes_drop_Findings(&findings);
 }
 
