@@ -113,3 +113,41 @@ test "the design's own plugs are ignored" {
   expect run_study(Study { ..rig_study(), design: Design { ..rig(), plugs } }).trials
     == [usual_trial()]
 }
+
+// The pitted gear fails at 900 s. Layout 0 has no plug, 1 warns at 237 s, and 2 warns at 80 s.
+fn short_study(needed_notice_seconds: Int, max_flights: Int, max_particles: Int = 1000) -> Study {
+  Study {
+    ..rig_study(),
+    design: Design { ..rig(), max_particles },
+    layouts: [
+      Layout { plugs: [] },
+      Layout { plugs: [plug_a()] },
+      Layout { plugs: [Plug { ..plug_a(), gap_um: 1000 }] },
+    ],
+    pits: [Pit { part: 0, area_mm2: 1.0 }],
+    seed_count: 3,
+    schedule: Schedule { ..rig_study().schedule, max_flights },
+    needed_notice_seconds,
+  }
+}
+
+test "a warning that has given the notice needed counts, though the flights run out" {
+  (needed, ranking) = each((563, [1, 2, 0]), (564, [2, 0, 1]))
+  findings = run_study(short_study(needed, 8))
+  for trial in findings.trials {
+    expect (trial.outcome, trial.warning?.seconds) == match trial.layout {
+      0 => (:quiet, none)
+      1 => (:warned_only, 237)
+      else => (:warned_only, 80)
+    }
+  }
+
+  expect findings.ranking == ranking
+}
+
+test "a warning that has given the notice needed counts, though the particle limit stops it" {
+  (needed, ranking) = each((235, [1, 2, 0]), (236, [2, 0, 1]))
+  findings = run_study(short_study(needed, 8, max_particles: 5))
+  expect findings.trials.all(trial => trial.outcome == :cut_short)
+  expect findings.ranking == ranking
+}

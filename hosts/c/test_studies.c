@@ -1,4 +1,5 @@
 // Runs studies from C: on the demo's gearbox, and at sizes that need the optimized library.
+#include "demo_study.h"
 #include "flakes.h"
 #include "helicopter.h"
 #include "lists.h"
@@ -90,6 +91,15 @@ static void test_two_hundred_seeds_with_and_without_cleaning(void) {
   flakes_drop_Findings(&findings);
 }
 
+static void test_a_shorter_study_still_ranks_the_best_layout_first(void) {
+  flakes_Study study = demo_study(DEFAULT_SEEDS);
+  study.schedule.max_flights = 200;
+  flakes_Findings findings = run(&study);
+  assert(strcmp(layout_names[findings.ranking.data[0]], "input and mast drains") == 0);
+  assert(strcmp(layout_names[findings.ranking.data[5]], "after the filter") == 0);
+  flakes_drop_Findings(&findings);
+}
+
 // Were anything flown first, this wouldn't return.
 static void test_a_bad_plug_is_refused_before_anything_is_flown(void) {
   flakes_Plug plugs[] = {PLUG(INPUT_DRAIN), PLUG(MAST_DRAIN)};
@@ -168,6 +178,7 @@ static void test_a_study_is_no_slower_than_its_trials_by_hand(void) {
 int main(void) {
   test_a_trial_is_the_same_in_any_study();
   test_two_hundred_seeds_with_and_without_cleaning();
+  test_a_shorter_study_still_ranks_the_best_layout_first();
   test_a_bad_plug_is_refused_before_anything_is_flown();
   test_a_million_trials();
   test_finished_trials_keep_no_particles();
