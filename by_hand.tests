@@ -37,11 +37,15 @@ fn divides(interval: Int, n: Int) -> Bool {
   any times in 1..=n { times * interval == n }
 }
 
-fn trial_by_hand(study: Study, layout: Int, pit: Int, seed: u64) -> Trial {
+fn design_by_hand(study: Study, layout: Int, pit: Int) -> Design {
   var design = copy study.design
   design.plugs = study.layouts[layout].plugs
   design.parts[study.pits[pit].part].initial_mm2 = study.pits[pit].area_mm2
-  (reports, is_stopped) = fly_by_hand(design, seed, study.schedule)
+  design
+}
+
+fn trial_by_hand(study: Study, layout: Int, pit: Int, seed: u64) -> Trial {
+  (reports, is_stopped) = fly_by_hand(design_by_hand(study, layout, pit), seed, study.schedule)
 
   var failures = List<(Int, Int)>(), warnings = List<(Int, Int)>()
   for at, part in reports[reports.size - 1].parts {
@@ -170,4 +174,28 @@ fn drawn_study(first_seed: u64) -> Study {
 test "a study finds just what flying each gearbox by hand does" (first_seed: u32) {
   study = drawn_study(first_seed)
   expect run_study(study) == study_by_hand(study)
+}
+
+// Whether the crew had a warning, and then all the time that they need before anything failed. It
+// doesn't go by the outcomes, or by how the trial came to end.
+fn gave_notice(study: Study, trial: Trial) -> Bool {
+  design = design_by_hand(study, trial.layout, trial.pit)
+  (reports, _) = fly_by_hand(design, trial.seed, study.schedule)
+  last = reports[reports.size - 1]
+  last.plugs.any(plug => plug.warning_times.any(time => {
+    safe_until = time + study.needed_notice_seconds
+    safe_until <= last.seconds
+      and last.parts.all(part => safe_until <= (part.failed_at else safe_until))
+  }))
+}
+
+test "however its trials end, a layout is never ranked below one that gave notice less often" (
+  first_seed: u32,
+) {
+  study = drawn_study(first_seed)
+  findings = run_study(study)
+  counts = findings.ranking.map(
+    layout => findings.trials.count(trial => trial.layout == layout and gave_notice(study, trial))
+  )
+  expect counts.reversed().is_sorted()
 }
