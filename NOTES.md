@@ -32,6 +32,8 @@
 13. What wears away comes off as flakes, however the sizes are listed. Once a second's flakes have
     come off, the area worn before that second but not yet shed is less than one flake of the part's
     largest size, unless the particle limit stopped them. A part never sheds more than it has worn.
+14. A warning that has already given the notice needed counts in the ranking, even if the trial ends
+    before a failure.
 
 ## Other rules
 - Flakes smaller than the gap bridge it as a chain, in which even the largest counts only for the
@@ -86,8 +88,9 @@
 - A summary's least, 10th percentile, median and greatest notice cover just the trials with a
   failure, misses included. Of n notices in rising order, percentile p is number n × p / 100,
   rounded up, counting from 1.
-- Layouts are ranked over all pits: most timely trials, then fewest missed, fewest plugs, and the
-  order given.
+- Layouts are ranked over all pits: most trials that are timely or warned in time, then fewest
+  missed, fewest plugs, and the order given. A timely trial counts for no more than one that's warned
+  in time, even in a tie.
 - Before anything is flown, a study is refused if any trial's gearbox or flight would be. So a bad
   `initial_mm2` in the design passes only if every pit replaces it. It's also refused for no
   layouts, pits or seeds, seeds past the largest, over a million trials, a pit on no part, a flight

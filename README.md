@@ -100,11 +100,18 @@ which a part fails, with the last flight, or when `max_particles` stops it.
 | `warned_only` | no | A plug warned, and the flights ran out |
 | `quiet` | no | No plug warned, and the flights ran out |
 
+A trial is also **warned in time** if no part failed, and its first warning came at least the needed
+notice before the trial ended. It may be `warned_only` or `cut_short`. Such a trial doesn't show
+that a failure would have followed.
+
 The `flakes_Findings`, which you free with `flakes_drop_Findings`, have:
-- `trials`: each trial's outcome, first failure, notice and first warning, with that plug's catch.
-- `summaries`: for each layout and pit, the count of each outcome, and the least, 10th percentile,
-  median and greatest notice of the trials with a failure.
-- `ranking`: the layouts by most timely trials, then fewest missed, fewest plugs and your order.
+- `trials`: each trial's outcome, first failure, notice and first warning, with that plug's catch,
+  and the time at which it ended (`ended_at`).
+- `summaries`: for each layout and pit, the count of each outcome and of the trials that were
+  `warned_in_time`, and the least, 10th percentile, median and greatest notice of the trials with a
+  failure.
+- `ranking`: the layouts by most trials that are timely or warned in time, then fewest missed,
+  fewest plugs and your order.
 
 A bad study is refused before anything is flown, with a `flakes_StudyProblem`.
 `flakes_StudyProblem_message` puts it in words, as in "layout 2, plug 1: gap_um must be from 1 to
@@ -174,14 +181,16 @@ unproved.
 - **Your input.** A new gearbox holds an exact copy of your design, and `set_flows` gives each
   passage the flow that you gave. A call that refuses your input changes nothing.
 - **Every trial once.** A study that isn't refused has one record for each layout, pit and seed, in
-  that order. A record's failure and warning depend on no other layout, pit or seed in the study.
-  The code that flies a trial picks its gearbox's first failure and first warning, with ties to the
-  earlier part or plug.
+  that order. A record's failure, warning and end depend on no other layout, pit or seed in the
+  study. The code that flies a trial picks its gearbox's first failure and first warning, with ties
+  to the earlier part or plug, and takes the end from its clock.
 - **No false notice.** A trial's notice and outcome follow from its own two times, and from whether
   it was stopped. A warning at or after the first failure gives no notice.
 - **True summaries.** Each layout and pit has one summary, whose counts and four notices follow from
-  its own records alone, and whose counts add up to the seeds. The ranking lists each layout once,
-  by most timely trials, then fewest missed, fewest plugs and your order.
+  its own records alone, and whose six outcomes add up to the seeds. It counts as warned in time
+  just the trials with no failure whose warning came at least the needed notice before their end.
+  The ranking lists each layout once, by most trials that are timely or warned in time, then fewest
+  missed, fewest plugs and your order.
 
 The proofs don't say that anything wears, sheds or moves, so a gearbox that never shed a flake
 would meet them all. These are only tested:

@@ -80,13 +80,21 @@ fn trial_by_hand(study: Study, layout: Int, pit: Int, seed: u64) -> Trial {
     none => :quiet
   }
 
-  Trial { layout, pit, seed, outcome, failure, warning, notice_seconds }
+  ended_at = reports[reports.size - 1].seconds
+  Trial { layout, pit, seed, outcome, failure, warning, notice_seconds, ended_at }
 }
 
-fn summary_by_hand(all: [Trial], layout: Int, pit: Int) -> Summary {
+fn was_warned_in_time(study: Study, trial: Trial) -> Bool {
+  warning = trial.warning else return false
+  trial.outcome is :cut_short | :warned_only
+    and warning.seconds <= trial.ended_at - study.needed_notice_seconds
+}
+
+fn summary_by_hand(study: Study, all: [Trial], layout: Int, pit: Int) -> Summary {
   var summary = Summary { layout, pit }, notices = List<Int>()
   for trial in all.filter(trial => trial.layout == layout and trial.pit == pit) {
     if trial.notice_seconds is some(notice) { notices.push(notice) }
+    if was_warned_in_time(study, trial) { summary.warned_in_time += 1 }
     match trial.outcome {
       :timely => summary.timely += 1
       :late => summary.late += 1
@@ -117,10 +125,14 @@ fn study_by_hand(study: Study) -> Findings {
         trials.push(trial_by_hand(study, layout, pit, study.first_seed + u64(n)))
       }
 
-      summaries.push(summary_by_hand(trials, layout, pit))
+      summaries.push(summary_by_hand(study, trials, layout, pit))
     }
 
-    untimely = trials.count(trial => trial.layout == layout and trial.outcome != :timely)
+    untimely = trials.count(
+      trial => trial.layout == layout
+        and trial.outcome != :timely
+        and not was_warned_in_time(study, trial)
+    )
     missed = trials.count(trial => trial.layout == layout and trial.outcome == :missed)
     keys.push((untimely, missed, study.layouts[layout].plugs.size, layout))
   }

@@ -4,7 +4,7 @@ import ./flakes { run_study }
 import ./model/counts { Tally }
 import ./model/design { Design }
 import ./model/problem { Problem, StudyProblem }
-import ./model/samples { flat, plug_a, rig, rig_study }
+import ./model/samples { cruise, flat, plug_a, rig, rig_study }
 import ./model/study { Layout, Pit, Study }
 import ./model/summary { Notices, Summary }
 import ./model/traps { Plug }
@@ -23,11 +23,19 @@ fn usual_trial() -> Trial {
     failure: Failure { seconds: 1000, part: 0 },
     warning: warning(237),
     notice_seconds: 763,
+    ended_at: 1000,
   }
 }
 
-fn unfailed(outcome: Outcome, first_warning: Warning?) -> Trial {
-  Trial { ..usual_trial(), outcome, failure: none, warning: first_warning, notice_seconds: none }
+fn unfailed(outcome: Outcome, first_warning: Warning?, ended_at: Int) -> Trial {
+  Trial {
+    ..usual_trial(),
+    outcome,
+    failure: none,
+    warning: first_warning,
+    notice_seconds: none,
+    ended_at,
+  }
 }
 
 test "each seed has a record, and the summary gives their notices" {
@@ -67,8 +75,8 @@ test "cleaning a plug delays its warning, and leaves the record's catch alone" {
 
 test "a trial that runs out of flights has no notice" {
   (max_flights, trial) = each(
-    (2, unfailed(:quiet, none)),
-    (9, unfailed(:warned_only, warning(237))),
+    (2, unfailed(:quiet, none, 200)),
+    (9, unfailed(:warned_only, warning(237), 900)),
     (10, usual_trial()),
   )
   findings =
@@ -78,7 +86,7 @@ test "a trial that runs out of flights has no notice" {
 }
 
 test "the particle limit stops a trial, and not the study" {
-  (max_particles, trial) = each((5, unfailed(:cut_short, warning(237))), (12, usual_trial()))
+  (max_particles, trial) = each((5, unfailed(:cut_short, warning(237), 472)), (12, usual_trial()))
   study = Study { ..rig_study(), design: Design { ..rig(), max_particles }, seed_count: 3 }
   expect run_study(study).trials == [u64(7), 8, 9].map(seed => Trial { ..trial, seed })
 }
@@ -132,7 +140,7 @@ fn short_study(needed_notice_seconds: Int, max_flights: Int, max_particles: Int 
 }
 
 test "a warning that has given the notice needed counts, though the flights run out" {
-  (needed, ranking) = each((563, [1, 2, 0]), (564, [2, 0, 1]))
+  (needed, warned_in_time, ranking) = each((563, [0, 3, 3], [1, 2, 0]), (564, [0, 0, 3], [2, 0, 1]))
   findings = run_study(short_study(needed, 8))
   for trial in findings.trials {
     expect (trial.outcome, trial.warning?.seconds) == match trial.layout {
@@ -142,12 +150,27 @@ test "a warning that has given the notice needed counts, though the flights run 
     }
   }
 
+  expect findings.trials.all(trial => trial.ended_at == 800)
+  expect findings.summaries.map(summary => summary.warned_in_time) == warned_in_time
   expect findings.ranking == ranking
 }
 
 test "a warning that has given the notice needed counts, though the particle limit stops it" {
   (needed, ranking) = each((235, [1, 2, 0]), (236, [2, 0, 1]))
   findings = run_study(short_study(needed, 8, max_particles: 5))
-  expect findings.trials.all(trial => trial.outcome == :cut_short)
+  expect findings.trials.all(trial => trial.outcome == :cut_short and trial.ended_at == 472)
   expect findings.ranking == ranking
+}
+
+test "a trial with a failure is never warned in time, even if its flight ends long after" {
+  study = short_study(563, 20)
+  findings = run_study(study)
+  expect findings.trials.all(trial => trial.ended_at == 900)
+  expect findings.summaries.map(summary => (summary.timely, summary.warned_in_time))
+    == [(0, 0), (3, 0), (3, 0)]
+
+  schedule = Schedule { ..study.schedule, flight: [cruise(2000)] }
+  late = run_study(Study { ..study, schedule, needed_notice_seconds: 850 })
+  expect late.trials.all(trial => trial.ended_at == 2000)
+  expect late.summaries.all(summary => summary.timely == 0 and summary.warned_in_time == 0)
 }

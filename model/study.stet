@@ -25,7 +25,8 @@ pub data Study {
   // How many consecutive seeds to use.
   seed_count: Int,
   schedule: Schedule,
-  // A trial is timely if a plug warns at least this long before the first failure.
+  // A trial is timely if a plug warns at least this long before the first failure. If nothing
+  // fails, it's warned in time if a plug warns at least this long before it ends.
   needed_notice_seconds: Int,
 }
 
@@ -34,8 +35,8 @@ pub data Findings {
   trials: List<Trial>,
   // By layout, then pit.
   summaries: List<Summary>,
-  // The layouts' positions, best first over all pits: most timely trials, then fewest missed,
-  // fewest plugs, and the order given.
+  // The layouts' positions, best first over all pits: most trials that are timely or warned in
+  // time, then fewest missed, fewest plugs, and the order given.
   ranking: List<Int>,
 }
 
@@ -121,7 +122,7 @@ pub fn Study.run(self) -> Findings {
       start = trials.size
       @add_trials(edit trials, design, layout, pit)
       proof new_trials(trials, start, layout, pit)
-      summaries.push(summarize(layout, pit, trials[start..]))
+      summaries.push(summarize(layout, pit, trials[start..], @needed_notice_seconds))
       design.parts[part].initial_mm2 = @design.parts[part].initial_mm2
     }
   }
@@ -154,6 +155,7 @@ fn Study.add_trials(self, edit trials: List<Trial>, design: Design, layout: Int,
       notice_seconds: events.notice_seconds(),
       failure: events.failure,
       warning: events.warning,
+      ended_at: events.ended_at,
     })
   }
 }
@@ -161,14 +163,14 @@ fn Study.add_trials(self, edit trials: List<Trial>, design: Design, layout: Int,
 fn Study.scores(self, summaries: [Summary]) -> List<Score> {
   claim result.size == @layouts.size
   claim every layout, score in result {
-    score.timely == timely_of(summaries, layout)
+    score.in_time == in_time_of(summaries, layout)
       and score.missed == missed_of(summaries, layout)
       and score.plugs == @layouts[layout].plugs.size
   }
 
-  var scores = @layouts.map(layout => Score { timely: 0, missed: 0, plugs: layout.plugs.size })
+  var scores = @layouts.map(layout => Score { in_time: 0, missed: 0, plugs: layout.plugs.size })
   for summary in summaries {
-    scores[summary.layout].timely += summary.timely
+    scores[summary.layout].in_time += summary.timely + summary.warned_in_time
     scores[summary.layout].missed += summary.missed
   }
 

@@ -36,12 +36,13 @@ spec fn Study.records(self, trial: Trial, design: Design) -> Bool {
   events = @schedule.run_trial(design, trial.seed)
   trial.failure == events.failure
     and trial.warning == events.warning
+    and trial.ended_at == events.ended_at
     and (trial.outcome is :cut_short) == (events.is_stopped and events.failure is none)
 }
 
 // It follows from the trials of its own layout and pit, and counts one for each seed.
 pub spec fn Study.summarizes(self, summary: Summary, trials: [Trial]) -> Bool {
-  is_summary(summary, trials_of(trials, summary.layout, summary.pit))
+  is_summary(summary, trials_of(trials, summary.layout, summary.pit), @needed_notice_seconds)
     and summary.total() == @seed_count
 }
 
@@ -75,17 +76,21 @@ pub spec fn Study.is_ranking(self, ranking: [Int], summaries: [Summary]) -> Bool
 }
 
 spec fn Study.is_ahead(self, summaries: [Summary], a: Int, b: Int) -> Bool {
-  more_timely = timely_of(summaries, a) - timely_of(summaries, b)
+  more_in_time = in_time_of(summaries, a) - in_time_of(summaries, b)
   more_missed = missed_of(summaries, a) - missed_of(summaries, b)
   more_plugs = @layouts[a].plugs.size - @layouts[b].plugs.size
-  if more_timely != 0 { return more_timely > 0 }
+  if more_in_time != 0 { return more_in_time > 0 }
   if more_missed != 0 { return more_missed < 0 }
   if more_plugs != 0 { return more_plugs < 0 }
   a < b
 }
 
-spec fn timely_of(summaries: [Summary], layout: Int) -> Int {
-  summaries.sum(summary => if summary.layout == layout { summary.timely } else { 0 })
+spec fn in_time_of(summaries: [Summary], layout: Int) -> Int {
+  summaries.sum(summary => if summary.layout == layout {
+    summary.timely + summary.warned_in_time
+  } else {
+    0
+  })
 }
 
 spec fn missed_of(summaries: [Summary], layout: Int) -> Int {

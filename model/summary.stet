@@ -18,9 +18,12 @@ pub data Summary {
   quiet: Int = 0,
   // Over just the trials with a failure, misses included, if there are any.
   notices: Notices? = none,
+  // The trials with no failure whose first warning came at least the needed notice before they
+  // ended. Each is also counted as cut short or warned only.
+  warned_in_time: Int = 0,
 }
 
-pub spec fn is_summary(summary: Summary, trials: [Trial]) -> Bool {
+pub spec fn is_summary(summary: Summary, trials: [Trial], needed_seconds: Int) -> Bool {
   summary.timely == trials.count(trial => trial.outcome is :timely)
     and summary.late == trials.count(trial => trial.outcome is :late)
     and summary.missed == trials.count(trial => trial.outcome is :missed)
@@ -28,6 +31,11 @@ pub spec fn is_summary(summary: Summary, trials: [Trial]) -> Bool {
     and summary.warned_only == trials.count(trial => trial.outcome is :warned_only)
     and summary.quiet == trials.count(trial => trial.outcome is :quiet)
     and is_spread(summary.notices, trials.filter_map(trial => trial.notice_seconds).sorted())
+    and summary.warned_in_time == trials.count(
+      trial => trial.failure is none
+        and trial.warning is some(warning)
+        and warning.seconds + needed_seconds <= trial.ended_at
+    )
 }
 
 pub spec fn Summary.total(self) -> Int {
@@ -43,9 +51,9 @@ spec fn is_spread(given: Notices?, rising: [Int]) -> Bool {
     and notices.greatest == rising[rising.size - 1]
 }
 
-pub fn summarize(layout: Int, pit: Int, trials: [Trial]) -> Summary {
+pub fn summarize(layout: Int, pit: Int, trials: [Trial], needed_seconds: Int) -> Summary {
   claim result.layout == layout and result.pit == pit
-  claim is_summary(result, trials)
+  claim is_summary(result, trials, needed_seconds)
   claim result.total() == trials.size
 
   Summary {
@@ -58,6 +66,7 @@ pub fn summarize(layout: Int, pit: Int, trials: [Trial]) -> Summary {
     warned_only: trials.count(trial => trial.outcome == :warned_only),
     quiet: trials.count(trial => trial.outcome == :quiet),
     notices: spread(trials.filter_map(trial => trial.notice_seconds)),
+    warned_in_time: trials.count(trial => trial.is_warned_in_time(needed_seconds)),
   }
 }
 
@@ -79,12 +88,12 @@ fn percentile(rising: [Int], percent: Int) -> Int {
   rising[(rising.size * percent).ceil_div(100) - 1]
 }
 
-// What a layout is ranked by, over all pits.
-pub data Score { timely: Size, missed: Size, plugs: Size }
+// What a layout is ranked by, over all pits. A trial is in time if it's timely or warned in time.
+pub data Score { in_time: Size, missed: Size, plugs: Size }
 
 // Returns the layouts' positions, best first.
 pub fn rank(scores: [Score]) -> List<Int> {
   var ranking = List.filled_by(scores.size, at => Int(at))
-  ranking.sort_by(at => (-scores[at].timely, scores[at].missed, scores[at].plugs, at))
+  ranking.sort_by(at => (-scores[at].in_time, scores[at].missed, scores[at].plugs, at))
   ranking
 }

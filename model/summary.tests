@@ -1,7 +1,16 @@
 import ./trial { Outcome }
 
 fn trial(outcome: Outcome, notice_seconds: Int? = none) -> Trial {
-  Trial { layout: 2, pit: 3, seed: 0, outcome, failure: none, warning: none, notice_seconds }
+  Trial {
+    layout: 2,
+    pit: 3,
+    seed: 0,
+    outcome,
+    failure: none,
+    warning: none,
+    notice_seconds,
+    ended_at: 900,
+  }
 }
 
 test "each outcome has its own count, and the notices leave out trials with no failure" {
@@ -12,7 +21,7 @@ test "each outcome has its own count, and the notices leave out trials with no f
     + List.filled(4, trial(:cut_short))
     + List.filled(2, trial(:late, 50))
 
-  expect summarize(2, 3, trials) == Summary {
+  expect summarize(2, 3, trials, 600) == Summary {
     layout: 2,
     pit: 3,
     timely: 1,
@@ -25,7 +34,7 @@ test "each outcome has its own count, and the notices leave out trials with no f
   }
 }
 
-expect summarize(2, 3, [trial(:quiet)]) == Summary { layout: 2, pit: 3, quiet: 1 }
+expect summarize(2, 3, [trial(:quiet)], 600) == Summary { layout: 2, pit: 3, quiet: 1 }
 
 test "a percentile's number is rounded up, and counts from 1" {
   (count, tenth_percentile, median) =
@@ -34,13 +43,13 @@ test "a percentile's number is rounded up, and counts from 1" {
     == Notices { least: 1, tenth_percentile, median, greatest: count }
 }
 
-test "layouts rank by most timely, then fewest missed, fewest plugs and the order given" {
+test "layouts rank by most in time, then fewest missed, fewest plugs and the order given" {
   expect rank([
-    Score { timely: 1, missed: 0, plugs: 0 },
-    Score { timely: 2, missed: 4, plugs: 1 },
-    Score { timely: 2, missed: 3, plugs: 3 },
-    Score { timely: 2, missed: 3, plugs: 2 },
-    Score { timely: 2, missed: 3, plugs: 3 },
-    Score { timely: 3, missed: 9, plugs: 9 },
+    Score { in_time: 1, missed: 0, plugs: 0 },
+    Score { in_time: 2, missed: 4, plugs: 1 },
+    Score { in_time: 2, missed: 3, plugs: 3 },
+    Score { in_time: 2, missed: 3, plugs: 2 },
+    Score { in_time: 2, missed: 3, plugs: 3 },
+    Score { in_time: 3, missed: 9, plugs: 9 },
   ]) == [5, 3, 2, 4, 1, 0]
 }

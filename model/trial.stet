@@ -43,7 +43,12 @@ pub data Warning {
 pub type Outcome = timely | late | missed | cut_short | warned_only | quiet
 
 // What had happened by the end of a trial.
-pub data Events { failure: Failure? = none, warning: Warning? = none, is_stopped: Bool = false }
+pub data Events {
+  failure: Failure? = none,
+  warning: Warning? = none,
+  is_stopped: Bool = false,
+  ended_at: Int = 0,
+}
 
 pub fn Schedule.run_trial(self, design: Design, seed: u64) -> Events {
   var machine = Machine.new(design, seed) catch _ { panic("a checked study has valid designs") }
@@ -56,6 +61,7 @@ fn Schedule.fly(self, edit machine: Machine) -> Events {
   // No later flight or service hides the first failure or warning, or puts another in its place.
   claim if @max_flights >= 1 { is_first_failure(result.failure, machine.surfaces) }
   claim is_first_warning(result.warning, machine.traps.plugs)
+  claim result.ended_at == machine.seconds
 
   var events = Events {}
   for flight in 1..=@max_flights {
@@ -69,6 +75,7 @@ fn Schedule.fly(self, edit machine: Machine) -> Events {
     @service(edit machine, flight)
   }
 
+  events.ended_at = machine.seconds
   events
 }
 
@@ -181,6 +188,13 @@ pub data Trial {
   warning: Warning?,
   // If a part failed, the failure's time less the warning's, or 0 if no warning came earlier.
   notice_seconds: Int?,
+  // The time at which its last flight ended or was stopped.
+  ended_at: Int,
+}
+
+// No part failed, but the warning had already given the notice needed when the trial ended.
+pub fn Trial.is_warned_in_time(self, needed_seconds: Int) -> Bool {
+  @failure is none and @warning is some(warning) and @ended_at - warning.seconds >= needed_seconds
 }
 
 // Whether its notice and outcome follow from its two times.

@@ -28,7 +28,11 @@ test "the first failure is the earliest, and a tie goes to the earlier part" {
 test "a part that starts out failed still gets its flight" {
   design = Design { ..fitted(), parts: [pitted(10.0)] }
   events = events_of(design, Schedule { ..usual(), flight: [cruise(300)] })
-  expect events == Events { failure: Failure { seconds: 0, part: 0 }, warning: warning(237, 0, 3) }
+  expect events == Events {
+    failure: Failure { seconds: 0, part: 0 },
+    warning: warning(237, 0, 3),
+    ended_at: 300,
+  }
 }
 
 test "the first warning is the earliest, and a tie goes to the earlier plug" {
@@ -48,7 +52,7 @@ test "the first warning is the earliest, and a tie goes to the earlier plug" {
 test "a stopped flight still gives its warning, with the catch at the stop" {
   schedule = Schedule { ..usual(), flight: [cruise(900)], flights_per_plug_cleaning: 1 }
   expect events_of(Design { ..fitted(), max_particles: 4 }, schedule)
-    == Events { warning: warning(237, 0, 4), is_stopped: true }
+    == Events { warning: warning(237, 0, 4), is_stopped: true, ended_at: 393 }
 }
 
 test "a cleaning wipes every plug" {

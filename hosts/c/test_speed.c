@@ -37,7 +37,7 @@ static void compare(const char *title, flakes_Study plain, flakes_Study varied,
 }
 
 static void check_same_record(flakes_Trial a, flakes_Trial b) {
-  assert(a.outcome == b.outcome && a.failure.is_some && b.failure.is_some);
+  assert(a.outcome == b.outcome && a.ended_at == b.ended_at && a.failure.is_some && b.failure.is_some);
   assert(a.failure.value.seconds == b.failure.value.seconds);
   assert(a.failure.value.part == b.failure.value.part);
   assert(a.notice_seconds.value == b.notice_seconds.value && a.warning.is_some == b.warning.is_some);

@@ -37,7 +37,7 @@ static bool has_notices(flakes_Summary summary, flakes_Notices notices) {
 static bool have_same_results(flakes_Trial a, flakes_Trial b) {
   assert(a.failure.is_some && a.warning.is_some && b.failure.is_some && b.warning.is_some);
   flakes_Warning x = a.warning.value, y = b.warning.value;
-  return a.seed == b.seed && a.outcome == b.outcome &&
+  return a.seed == b.seed && a.outcome == b.outcome && a.ended_at == b.ended_at &&
          a.notice_seconds.value == b.notice_seconds.value &&
          a.failure.value.seconds == b.failure.value.seconds &&
          a.failure.value.part == b.failure.value.part && x.seconds == y.seconds &&
@@ -97,6 +97,11 @@ static void test_a_shorter_study_still_ranks_the_best_layout_first(void) {
   flakes_Findings findings = run(&study);
   assert(strcmp(layout_names[findings.ranking.data[0]], "input and mast drains") == 0);
   assert(strcmp(layout_names[findings.ranking.data[5]], "after the filter") == 0);
+
+  // A pitted pinion takes over 250 flights to fail.
+  assert(findings.trials.data[0].ended_at == 200 * 3600);
+  flakes_Summary pinion = findings.summaries.data[5 * COUNT(pits) + PINION];
+  assert(pinion.warned_only == DEFAULT_SEEDS && pinion.warned_in_time == DEFAULT_SEEDS);
   flakes_drop_Findings(&findings);
 }
 
