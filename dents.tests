@@ -1,0 +1,43 @@
+// Sheds flakes beside other parts, through the calls that C has.
+
+import ./flakes { Gearbox }
+import ./model/design { Design, Leg }
+import ./model/samples { cruise, flat, plug_a, rig }
+import ./model/wear { Part }
+
+// The rig's gear, pitted, and beside it one that never wears. The plug takes each flake before it
+// can come around again.
+fn two_gears() -> Design {
+  gear = Part { ..rig().parts[0], dent_chance: flat(1.0), dent_factor: 0.5 }
+  Design {
+    ..rig(),
+    parts: [Part { ..gear, initial_mm2: 1.0 }, Part { ..gear, wear: flat(0.0), failure_mm2: 1.0 }],
+    plugs: [plug_a()],
+  }
+}
+
+test "a flake dents the gear beside the one that sheds it" {
+  var gearbox = Gearbox.new(two_gears(), 1)
+  gearbox.fly([cruise(1000)])
+  report = gearbox.report()
+  expect report.parts[1].dents == 12 and report.parts[1].damage_mm2.is_near(4.712389, 5.0e-7)
+  expect report.parts[1].failed_at == 237
+  expect report.parts[0].dents == 0 and report.parts[0].failed_at == 900
+  expect gearbox.particles().size == 12 and report.plugs[0].warning_times == [237]
+}
+
+test "the dent goes by the load in the second that the flake enters the oil, and not by the pump" {
+  (leg, dents) = each(
+    (cruise(1), 1),
+    (Leg { ..cruise(1), pump: 0.0 }, 1),
+    (Leg { ..cruise(1), torque: 0.0 }, 0),
+    (Leg { ..cruise(1), speed: 0.0 }, 0),
+  )
+
+  var gearbox = Gearbox.new(two_gears(), 1)
+  gearbox.fly([cruise(79)])
+  expect gearbox.particles().is_empty() and gearbox.report().parts[1].dents == 0
+
+  gearbox.fly([leg])
+  expect gearbox.particles().size == 1 and gearbox.report().parts[1].dents == dents
+}
