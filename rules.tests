@@ -120,6 +120,36 @@ test "in each second, a particle goes along one flowing passage at most" (steps:
   }
 }
 
+type ZoneNumber = Int where 0 <= it < 3
+
+// Every part of the busy design is sure to be dented, and no passage leads back to its own zone.
+test "a part is dented by each of the others' flakes that comes into its zone, by any way" (
+  zones: [ZoneNumber; 3],
+  steps: Life,
+  seed: u64,
+) {
+  var design = busy_design()
+  for at, edit part in design.parts { part.zone = zones[at] }
+
+  var gearbox = Gearbox.new(design, seed), dents = [0; 3]
+  for step in second_by_second(steps) {
+    before = gearbox.particles().map(particle => particle.state)
+    perform(edit gearbox, step)
+    for id, particle in gearbox.particles() {
+      was = before.get(id) else State.suspended(zones[particle.source])
+      for at, zone in zones {
+        if at == particle.source { continue }
+        if id >= before.size and zones[particle.source] == zone { dents[at] += 1 }
+        if was is :suspended(from) and from != zone and particle.state == :suspended(zone) {
+          dents[at] += 1
+        }
+      }
+    }
+
+    expect gearbox.report().parts.map(part => part.dents) == dents
+  }
+}
+
 test "the warning times are just when the reported catch grew enough" (steps: Life, seed: u64) {
   var gearbox = Gearbox.new(busy_design(), seed), was_bridged = [false; 3]
   var times = List.filled_by(3, _ => List<Int>())
