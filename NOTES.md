@@ -47,11 +47,13 @@
   overflows. A part can't be less dense than the oil.
 - A call that's refused for bad input changes nothing.
 - If a flake would go over the design's `max_particles`, `fly` fails and the clock stops for good.
-  The results up to then can still be read.
+  The results up to then can still be read. The flakes that still fitted in that unfinished second
+  are in the oil, and have neither moved nor dented anything.
 - A flake enters the oil in the second after it wears loose. Dents, pits and initial damage shed
   nothing.
-- A part is dented only while the torque and the speed are above zero, and only by a particle that
-  enters its zone, so not at once by one that a neighbor sheds there.
+- A part is dented only while the torque and the speed are above zero, and only by another part's
+  particle that enters its zone. A flake enters its own part's zone in the second that it enters the
+  oil, whether or not the pump runs.
 - A part that has failed goes on wearing and shedding.
 - In one passage, a particle meets the plugs before the filters, each in the design's order.
 - A plug or a filter never lets go of a particle until it's serviced. A plug never fills up.

@@ -133,7 +133,8 @@ the demo's. It holds one gearbox at a time. A million records took 116 MB, befor
   the sizes evenly from the start, gives each its share over a long run, and doesn't use the seed.
 - **Oil.** Each zone is well mixed. A particle either leaves with the flow or sinks at its Stokes
   speed, and flowing oil may lift it again.
-- **Dents.** A particle that enters a zone may dent the other parts there, which adds to their damage.
+- **Dents.** A particle that's carried into a zone, or shed there, may dent the other parts there if
+  the torque and speed are above zero. That adds to their damage. It never dents its own part.
 - **Pits** set a part's damage, at any time. Like initial damage, a pit sheds nothing itself.
 - **Plugs** catch only magnetic flakes. One warns while a flake on it is at least as large as its
   gap, or while the sum of the sizes on it, times its `reach_percent`, is at least its gap.

@@ -2,6 +2,7 @@
 
 import ./flakes { Gearbox }
 import ./model/design { Design, Leg }
+import ./model/problem { Problem }
 import ./model/samples { cruise, flat, plug_a, rig }
 import ./model/wear { Part }
 
@@ -40,4 +41,13 @@ test "the dent goes by the load in the second that the flake enters the oil, and
 
   gearbox.fly([leg])
   expect gearbox.particles().size == 1 and gearbox.report().parts[1].dents == dents
+}
+
+test "a second that the particle limit stops isn't flown, and its flakes dent nothing" {
+  var design = Design { ..two_gears(), max_particles: 5 }
+  design.parts[0].wear = flat(1.0e5)  // That's a dozen flakes in each second.
+  var gearbox = Gearbox.new(design, 1)
+  expect gearbox.fly([cruise(10)]) fails Problem { fault: :too_many_particles, .. }
+  expect gearbox.particles().size == 5 and gearbox.report().seconds == 1
+  expect gearbox.report().parts[1].dents == 0
 }

@@ -146,7 +146,7 @@ test "dents start a sound part wearing, unless the filter is in front of it" {
   expect exposed.report().parts[1].dents > 0
     and exposed.particles().any(particle => particle.source == 1)
 
-  sheltered = flown(ring_with_sound_part(0), [cruise(3000)])
+  sheltered = flown(Design { ..ring_with_sound_part(2), filters: [sure_filter(1)] }, [cruise(3000)])
   expect sheltered.report().parts[1].damage_mm2 == 0.0
 }
 

@@ -183,8 +183,10 @@ inline fn Machine.fly_second(edit self, leg: Leg, zone_currents: [Current], duti
   claim @seconds == old @seconds + if succeeds { 1 } else { 0 }
   claim if fails { @debris.particles.size >= @max_particles }
 
+  first_new = @debris.particles.size
   @shed_loose_flakes()
   @seconds += 1
+  @dent_neighbors(first_new, leg)  // After the tick, so that a failure gets this second's time.
   spec unmoved = self
   @move_due_particles(leg, zone_currents)
   proof one_second(old self, unmoved, @debris.particles, leg.pump)
@@ -287,13 +289,26 @@ fn Machine.carry_off(edit self, id: Size, zone: Size, leg: Leg) {
     @traps.hold(holder, particle.size_um, @seconds)
   } else {
     @debris.carry(id, passage, leg.pump)
-    if leg.torque > 0.0 and leg.speed > 0.0 { @dent_parts(particle, passage.to) }
+    @dent_parts(particle, passage.to, leg)
   }
 }
 
-// What a part's own flakes do to it is left to its wear curve.
-fn Machine.dent_parts(edit self, particle: Particle, zone: Int) {
+// The particles from `first_new` on have just been shed into their own parts' zones.
+fn Machine.dent_neighbors(edit self, first_new: Size, leg: Leg) {
   claim records_times(old self, self, @seconds, @seconds)
+
+  for id in first_new..@debris.particles.size {
+    particle = @debris.particles[id]
+    @dent_parts(particle, @surfaces[particle.source].part.zone, leg)
+  }
+}
+
+// The particle has just entered the zone. What a part's own flakes do to it is left to its wear
+// curve.
+fn Machine.dent_parts(edit self, particle: Particle, zone: Int, leg: Leg) {
+  claim records_times(old self, self, @seconds, @seconds)
+
+  if leg.torque == 0.0 or leg.speed == 0.0 { return }
 
   for at, edit surface in @surfaces {
     if surface.part.zone != zone or at == particle.source { continue }

@@ -30,7 +30,7 @@ pub data Part {
   failure_mm2: F64,
   flakes: List<FlakeSize>,
   // x is the size in µm of another part's particle, and y its chance of denting this one each time
-  // that it enters the zone while the gearbox is turning under load.
+  // that it's carried into the zone or shed there, while the gearbox is turning under load.
   dent_chance: List<Point>,
   // A dent's damage, as a multiple of the particle's area.
   dent_factor: F64,

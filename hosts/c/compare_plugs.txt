@@ -11,12 +11,12 @@ input and mast drains              20               0              20           
 
 Median hours of notice before the first failure, by pitted part
 plugs                    input pinion  planet bearing    mast bearing     bronze cage
-input drain                     159.3             0.0             0.0             0.0
+input drain                     158.4             0.0             0.0             0.0
 mast drain                        0.0             0.0           206.5             0.0
 planet drain                      0.0             0.0            57.4             0.0
-pump inlet                       39.2             0.0             0.0             0.0
+pump inlet                       50.0             0.0             0.0             0.0
 after the filter                  0.0             0.0             0.0             0.0
-input and mast drains           159.3             0.0           203.9             0.0
+input and mast drains           158.4             0.0           203.9             0.0
 
 Ranking
 1. input and mast drains

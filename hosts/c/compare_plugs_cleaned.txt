@@ -5,18 +5,18 @@ plugs                    input pinion  planet bearing    mast bearing     bronze
 input drain                         3               0               0               0
 mast drain                          0               0               3               0
 planet drain                        0               0               1               0
-pump inlet                          1               0               0               0
+pump inlet                          0               0               0               0
 after the filter                    0               0               0               0
 input and mast drains               3               0               3               0
 
 Median hours of notice before the first failure, by pitted part
 plugs                    input pinion  planet bearing    mast bearing     bronze cage
-input drain                     131.7             0.0             0.0             0.0
+input drain                     107.2             0.0             0.0             0.0
 mast drain                        0.0             0.0           108.4             0.0
 planet drain                      0.0             0.0             0.0             0.0
 pump inlet                        0.0             0.0             0.0             0.0
 after the filter                  0.0             0.0             0.0             0.0
-input and mast drains           131.7             0.0           114.9             0.0
+input and mast drains           107.2             0.0           114.9             0.0
 
 Ranking
 1. input and mast drains

@@ -52,8 +52,8 @@ static void test_a_pit_after_twelve_flights_warns_and_fails_twelve_hours_later(v
   assert(is_ok(flakes_Gearbox_start_pit(&pitted, PINION, 1)));
   fly(&pitted, 260);
   fly(&from_the_start, 260);
-  assert(first_warns_and_fails_at(&pitted, 659481, 955102));
-  assert(first_warns_and_fails_at(&from_the_start, 659481 - 43200, 955102 - 43200));
+  assert(first_warns_and_fails_at(&pitted, 503296, 955102));
+  assert(first_warns_and_fails_at(&from_the_start, 503296 - 43200, 955102 - 43200));
   flakes_drop_Gearbox(&pitted);
   flakes_drop_Gearbox(&from_the_start);
 }
