@@ -110,7 +110,26 @@ static void test_a_histogram_gives_about_the_same_notice(const char *title, int 
   assert(plain > 0 && llabs(spread - plain) * 10 <= plain);
 }
 
-int main(void) {
+static const flakes_Leg night = {.seconds = 23 * 3600, .oil_celsius = 20};
+
+static void check_both_fail(flakes_Trial a, flakes_Trial b) {
+  assert(a.failure.is_some && b.failure.is_some);
+}
+
+static void test_nights_on_the_ground_cost_little(int64_t seeds) {
+  flakes_Leg day[COUNT(flight) + 1];
+  memcpy(day, flight, sizeof flight);
+  day[COUNT(flight)] = night;
+  flakes_Study study = demo_study(seeds);
+  study.schedule.flight = (flakes_LegList)LIST(day);
+  compare("a night after each flight", demo_study(seeds), study, check_both_fail);
+}
+
+// The argument is how many seeds to give the whole of the demo's study.
+int main(int argc, char **argv) {
+  assert(argc == 2);
+  int64_t seeds = atoll(argv[1]);
   test_repeated_rows_give_the_same_records();
   test_a_histogram_gives_about_the_same_notice("each size spread over 21", 21);
+  test_nights_on_the_ground_cost_little(seeds);
 }
