@@ -8,6 +8,7 @@ import ./model/debris { Particle, State }
 import ./model/design { Design, Leg }
 import ./model/drift { Oil }
 import ./model/problem { Problem }
+import ./model/report { Report }
 import ./model/samples { cruise, flat, idle, pipe, ring, sample_gear, sure_filter, sure_plug }
 import ./model/traps { Filter, Plug }
 import ./model/wear { FlakeSize, Part }
@@ -47,12 +48,23 @@ table Routing | flows: [F64; 4] {
   dry         | [0.0, 0.0, 0.0, 0.0]
 }
 
+table Running | torque: F64 | speed: F64 | pump: F64 {
+  cruising    | 1.0         | 1.0        | 1.0
+  starved     | 1.0         | 1.0        | 0.0
+  idling      | 0.0         | 1.0        | 1.0
+  parked      | 0.0         | 0.0        | 0.0
+}
+
+fn Running.leg(self, seconds: Int) -> Leg {
+  Leg { ..cruise(seconds), torque: @torque, speed: @speed, pump: @pump }
+}
+
 type PartNumber = Int where 0 <= it < 3
 type PlugNumber = Int where 0 <= it < 3
 type FilterNumber = Int where 0 <= it < 2
 
 type Step =
-  | fly(u8, Bool)
+  | fly(u8, Running)
   | route(Routing)
   | change_oil
   | clean_plug(PlugNumber)
@@ -65,8 +77,7 @@ type Life = List<Step> where it.size <= 40
 
 fn perform(edit gearbox: Gearbox, step: Step) {
   match step {
-    :fly(seconds, is_starved) =>
-      gearbox.fly([Leg { ..cruise(seconds), pump: if is_starved { 0.0 } else { 1.0 } }])
+    :fly(seconds, running) => gearbox.fly([running.leg(seconds)])
     :route(routing) => gearbox.set_flows(routing.flows)
     :change_oil => gearbox.change_oil()
     :clean_plug(plug) => gearbox.clean_plug(plug)
@@ -78,7 +89,7 @@ fn perform(edit gearbox: Gearbox, step: Step) {
 
 fn second_by_second(steps: [Step]) -> List<Step> {
   steps.flat_map(step => match step {
-    :fly(seconds, is_starved) => List.filled(seconds, Step.fly(1, is_starved))
+    :fly(seconds, running) => List.filled(seconds, Step.fly(1, running))
     else => List.filled(1, step)
   })
 }
@@ -108,10 +119,10 @@ test "in each second, a particle goes along one flowing passage at most" (steps:
     before = gearbox.particles().map(particle => particle.state)
     perform(edit gearbox, step)
     if step is :route(chosen) { routing = chosen }
-    :fly(_, is_starved) = step else continue
+    :fly(_, running) = step else continue
 
     flowing = [0, 1, 2, 3]
-      .filter(at => routing.flows[at] > 0.0 and not is_starved)
+      .filter(at => routing.flows[at] > 0.0 and running.pump > 0.0)
       .map(at => design.passages[at])
     for id, particle in gearbox.particles() {
       was = before.get(id) else State.suspended(design.parts[particle.source].zone)
@@ -138,7 +149,7 @@ test "a part is dented by each of the others' flakes that comes into its zone, b
     for id, particle in gearbox.particles() {
       was = before.get(id) else State.suspended(zones[particle.source])
       for at, zone in zones {
-        if at == particle.source { continue }
+        if at == particle.source or step is :fly(_, :idling | :parked) { continue }
         if id >= before.size and zones[particle.source] == zone { dents[at] += 1 }
         if was is :suspended(from) and from != zone and particle.state == :suspended(zone) {
           dents[at] += 1
@@ -295,7 +306,7 @@ test "pits before the first flight give just what initial damage does" (
   }
 
   var made = Gearbox.new(design, seed)
-  for step in [Step.fly(100, false)] + steps {
+  for step in [Step.fly(100, :cruising)] + steps {
     expect pitted.report() == made.report()
     perform(edit pitted, step)
     perform(edit made, step)
@@ -304,11 +315,42 @@ test "pits before the first flight give just what initial damage does" (
   expect pitted.report() == made.report() and pitted.particles() == made.particles()
 }
 
-test "splitting the flying into more calls changes nothing" (steps: List<Step>, seed: u64) {
+test "splitting the flying or parking into more calls changes nothing" (
+  steps: List<Step>,
+  seed: u64,
+) {
   var whole = Gearbox.new(busy_design(), seed), split = Gearbox.new(busy_design(), seed)
   for step in steps { perform(edit whole, step) }
   for step in second_by_second(steps) { perform(edit split, step) }
   expect whole.particles() == split.particles() and whole.report() == split.report()
+}
+
+// Over thirty million years. Were its seconds flown one by one, a test would run out of time.
+const age = 1_000_000_000_000_000
+
+test "once nothing can wear or move, for whatever reason, an age passes at once" (
+  steps: Life,
+  routing: Routing,
+  running: Running,
+  is_sludge_stuck: Bool,
+  seed: u64,
+) {
+  // The parts wear until their damage is 3 mm², and the last filter takes whatever reaches it.
+  var design = Design { ..busy_design(), filters: busy_design().filters + [sure_filter(1)] }
+  for edit part in design.parts {
+    part.wear = [Point { x: 2.999, y: 100.0 }, Point { x: 3.0, y: 0.0 }]
+  }
+
+  if is_sludge_stuck { design.zones[1].lift = flat(0.0) }
+  var gearbox = Gearbox.new(design, seed)
+  for step in steps + [Step.route(routing)] { perform(edit gearbox, step) }
+
+  var stepped = copy gearbox
+  gearbox.fly([running.leg(age)])
+  for _ in 0..10_000 { stepped.fly([running.leg(1)]) }
+  expect gearbox.particles() == stepped.particles()
+  expect gearbox.report()
+    == Report { ..stepped.report(), seconds: stepped.report().seconds - 10_000 + age }
 }
 
 test "whatever was done to a gearbox, flowing oil clears it in the end" (steps: Life, seed: u64) {
