@@ -17,7 +17,8 @@
 4. Changing the oil never repairs damage, and neither does anything else.
 5. A reported catch is just what that plug or filter holds, sorted by size and then by source. A
    filter's load is the area of its catch.
-6. The same design, seed and flying give the same results, however the flying is split into calls.
+6. The same design, seed and flying give the same results, however the flying or parking is split
+   into calls.
 7. A service drains what's in that one plug, filter or fill of oil, and nothing else. It takes no
    time, and changes no part.
 8. Each trial of a study gives exactly what flying and servicing that gearbox by hand would,
@@ -49,6 +50,9 @@
 - If a flake would go over the design's `max_particles`, `fly` fails and the clock stops for good.
   The results up to then can still be read. The flakes that still fitted in that unfinished second
   are in the oil, and have neither moved nor dented anything.
+- The clock ends at 2^63 − 1 s, which only skipped seconds can reach. A leg that would go past that
+  is flown up to it, and `fly` then fails with `clock_limit`. In a study, that stops the trial as
+  the particle limit does.
 - A flake enters the oil in the second after it wears loose. Dents, pits and initial damage shed
   nothing.
 - A part is dented only while the torque and the speed are above zero, and only by another part's

@@ -141,6 +141,8 @@ the demo's. It holds one gearbox at a time. A million records took 116 MB, befor
 - **Filters** catch any metal until they're full, and are then bypassed.
 - **Time** goes in whole seconds, and a particle moves at most once in each. So a zone holds a
   particle up to a second longer than its flow alone would.
+- **Time on the ground** is a leg like any other. Particles still settle, and the clock counts every
+  second. Once nothing can wear or move, the rest of a leg costs next to nothing.
 
 On one core, 5,000 hours of a gearbox with 50 parts and 2 million particles took 10 s and 84 MB.
 Only suspended particles cost time, so a design with nothing to catch them is much slower. You can
@@ -170,7 +172,7 @@ unproved.
   and counts of particles, and has failed exactly when its damage has reached its limit.
 - **Times.** A warning, bypass or failure that begins during `fly` gets one time, within that call,
   and flying changes no earlier time. The clock moves on by the whole length of valid legs, unless
-  `max_particles` is reached.
+  `max_particles` is reached, or the clock's own end at 2^63 − 1 s.
 - **Services.** `change_oil` drains all the suspended particles, and leaves the settled ones.
   `clean_plug` and `replace_filter` empty any one plug or filter of the design, and leave the others
   as they were. These calls drain nothing else. They and `set_flows` take no time, change no part,
@@ -206,7 +208,8 @@ would meet them all. These are only tested:
   a plain model.
 - That a gearbox pitted before its first flight flies just as one with that initial damage does.
 - Which designs, flows and studies are accepted, and which fault a refusal names.
-- That a seed repeats its results, however the flying is split into calls.
+- That a seed repeats its results, however the flying or parking is split into calls, and that
+  nothing would have happened in the seconds that a leg skips.
 - The calls from C, that a report takes no longer with more particles, and a study's speed and
   memory.
 

@@ -30,8 +30,8 @@ export fn Gearbox.new(design: Design, seed: u64) -> Gearbox fails Problem {
   Gearbox { machine: Machine.new(design, seed) }
 }
 
-// Flies the legs in order. If any of them is invalid, none is flown. A `too_many_particles` stops
-// the clock partway, for good, and the results up to then can still be read.
+// Flies the legs in order. If any of them is invalid, none is flown. A `too_many_particles` or a
+// `clock_limit` stops the clock partway, for good, and the results up to then can still be read.
 export fn Gearbox.fly(edit self, legs: [Leg]) fails Problem {
   // **No particle is lost.**
   claim keeps_particles(old @particles(), @particles())
@@ -55,13 +55,14 @@ export fn Gearbox.fly(edit self, legs: [Leg]) fails Problem {
   // stay as they were.
   claim records_times(old @machine, @machine, old @machine.seconds + 1, @machine.seconds)
 
-  // Valid legs are flown in full, unless max_particles is reached. An invalid one changes nothing.
+  // Valid legs are flown in full, unless max_particles or the end of the clock is reached. An
+  // invalid one changes nothing.
   claim if not legs.all(leg => leg.is_valid()) {
     fails and identical(self, old self)
   } else if succeeds {
     @machine.seconds == old @machine.seconds + legs.sum(leg => leg.seconds)
   } else {
-    @particles().size >= @machine.max_particles
+    @particles().size >= @machine.max_particles or @machine.seconds == Int.max_value()
   }
 
   for index, leg in legs { leg.check(index) }

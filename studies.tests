@@ -4,7 +4,7 @@ import ./flakes { run_study }
 import ./model/counts { Tally }
 import ./model/design { Design }
 import ./model/problem { Problem, StudyProblem }
-import ./model/samples { cruise, flat, plug_a, rig, rig_study }
+import ./model/samples { cruise, flat, parked, plug_a, rig, rig_study }
 import ./model/study { Layout, Pit, Study }
 import ./model/summary { Notices, Summary }
 import ./model/traps { Plug }
@@ -173,4 +173,17 @@ test "a trial with a failure is never warned in time, even if its flight ends lo
   late = run_study(Study { ..study, schedule, needed_notice_seconds: 850 })
   expect late.trials.all(trial => trial.ended_at == 2000)
   expect late.summaries.all(summary => summary.timely == 0 and summary.warned_in_time == 0)
+}
+
+test "time on the ground counts as notice" {
+  schedule = Schedule { ..rig_study().schedule, flight: [cruise(100), parked(86_300)] }
+  trial = run_study(Study { ..rig_study(), schedule }).trials[0]
+  expect trial.notice_seconds == 7 * 86_400 + 63 and trial.ended_at == 10 * 86_400
+}
+
+test "the end of the clock cuts a trial short" {
+  schedule = Schedule { ..rig_study().schedule, flight: [cruise(300), parked(Int.max_value())] }
+  findings = run_study(Study { ..rig_study(), schedule })
+  expect findings.trials == [unfailed(:cut_short, warning(237), Int.max_value())]
+  expect findings.summaries[0].warned_in_time == 1
 }

@@ -130,6 +130,14 @@ pub fn Drift.forget_floating(edit self) {
   @floating.clear()
 }
 
+// Whether no wait gets any shorter in these currents, so that a second would change nothing.
+pub fn Drift.is_still(self, currents: [Current]) -> Bool {
+  @floating.all(particle => currents[particle.zone].move_rate(particle.sinking_speed) == 0.0)
+    and every zone, bed in @beds {
+      bed.resting.is_empty() or currents[zone].turnovers_per_second == 0.0
+    }
+}
+
 // Lets one second pass, and returns the particles whose waits are over.
 pub fn Drift.pass_second(edit self, currents: [Current]) -> List<Size> {
   // A particle is only returned in exchange for a wait.
@@ -164,6 +172,9 @@ inline fn Bed.end_waits(edit self, current: Current, edit due: List<Size>) {
   claim every id: Size {
     @waits(id) + due.count_of(id) == (old self).waits(id) + (old due).count_of(id)
   }
+
+  // An empty bed doesn't count, or later waits would round by how many still seconds were skipped.
+  if @resting.is_empty() { return }
 
   @turnovers += current.turnovers_per_second
   while @resting.peek() is some(next) and next.lifts_after_turnovers < @turnovers {

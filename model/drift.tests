@@ -66,6 +66,12 @@ test "still oil lifts nothing" {
   expect share_moved(resting_crowd(1.0), tank(0.0), 100) == 0.0
 }
 
+test "a second that could be skipped leaves a bed's count alone, even in flowing oil" {
+  var drift = Drift.new(1)
+  expect drift.is_still(tank(1.0))
+  expect drift.pass_second(tank(1.0)).is_empty() and drift.beds[0].turnovers == 0.0
+}
+
 // From far below a real zone's turnovers in a second, to the most that the caller's limits allow.
 type PowerOfTen = Int where -9 <= it <= 25
 

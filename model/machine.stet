@@ -150,13 +150,22 @@ pub spec fn follows_flow(
   }
 }
 
+// Whether it has no room for another particle, or for another second.
+pub spec fn Machine.is_at_limit(self) -> Bool {
+  @debris.particles.size >= @max_particles or @seconds == Int.max_value()
+}
+
+// How often a leg looks for stillness, since looking in every second would slow the flying. A still
+// second is the same whether it's flown or skipped, so this changes no result.
+const seconds_per_look = 64
+
 pub fn Machine.fly_leg(edit self, leg: Leg) {
   claim follows_flow(old @debris.particles, @debris.particles, @circuit, leg.pump)
   claim went_with_flow(old self, @debris.particles, most_passages(leg.seconds, leg.pump))
   claim records_times(old self, self, old @seconds + 1, @seconds)
   claim old @seconds <= @seconds
   claim if succeeds { @seconds == old @seconds + max(leg.seconds, 0) }
-  claim if fails { @debris.particles.size >= @max_particles }
+  claim if fails { @is_at_limit() }
 
   zone_currents = currents(@circuit, @oil, leg.pump, leg.oil_celsius)
   duties = @surfaces.map(surface => surface.part.duty(leg.torque, leg.speed))
@@ -172,8 +181,25 @@ pub fn Machine.fly_leg(edit self, leg: Leg) {
       most_passages(1, leg.pump),
       most_passages(leg.seconds, leg.pump),
     )
+    if done % seconds_per_look == 0 and @is_still(zone_currents, duties) {
+      @advance_clock(leg.seconds - done)
+      return
+    }
+
     @fly_second(leg, zone_currents, duties)
   }
+}
+
+// Whether the rest of the leg would change nothing but the clock.
+fn Machine.is_still(self, zone_currents: [Current], duties: [F64]) -> Bool {
+  @drift.is_still(zone_currents) and every at, surface in @surfaces { surface.is_still(duties[at]) }
+}
+
+// Still seconds cost nothing, so a caller can really reach the end of the clock.
+fn Machine.advance_clock(edit self, seconds: Int) {
+  room = Int.max_value() - @seconds
+  @seconds += min(seconds, room)
+  insist(seconds <= room, :clock_limit)
 }
 
 inline fn Machine.fly_second(edit self, leg: Leg, zone_currents: [Current], duties: [F64]) {
@@ -181,11 +207,11 @@ inline fn Machine.fly_second(edit self, leg: Leg, zone_currents: [Current], duti
   claim went_with_flow(old self, @debris.particles, most_passages(1, leg.pump))
   claim records_times(old self, self, old @seconds + 1, @seconds)
   claim @seconds == old @seconds + if succeeds { 1 } else { 0 }
-  claim if fails { @debris.particles.size >= @max_particles }
+  claim if fails { @is_at_limit() }
 
   first_new = @debris.particles.size
   @shed_loose_flakes()
-  @seconds += 1
+  @advance_clock(1)
   @dent_neighbors(first_new, leg)  // After the tick, so that a failure gets this second's time.
   spec unmoved = self
   @move_due_particles(leg, zone_currents)

@@ -46,6 +46,7 @@ pub table Fault      | subject: Str? | explanation: Str {
   no_such_part       | "part"        | "the design has no such part"
   part_pit_area      | "part"        | "a pit's area_mm2 must be from 0 to 1e9"
   pit_below_damage   | "part"        | "a pit's area_mm2 can't be less than the damage that the part already has"
+  clock_limit        | none          | "the clock can't go past 2^63 - 1 seconds"
 }
 
 pub data Problem {

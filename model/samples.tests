@@ -62,6 +62,9 @@ pub fn idle(seconds: Int) -> Leg { Leg { ..cruise(seconds), torque: 0.0 } }
 // The parts wear, and the oil is still.
 pub fn starved(seconds: Int) -> Leg { Leg { ..cruise(seconds), pump: 0.0 } }
 
+// Nothing wears, and the oil is still.
+pub fn parked(seconds: Int) -> Leg { Leg { ..starved(seconds), torque: 0.0, speed: 0.0 } }
+
 // It catches all that it can, and five of the sample gear's flakes just bridge it.
 pub fn sure_plug(passage: Int) -> Plug {
   Plug { passage, capture: flat(1.0), gap_um: 1000, reach_percent: 100 }

@@ -79,11 +79,11 @@ fn Schedule.fly(self, edit machine: Machine) -> Events {
   events
 }
 
-// Returns false if max_particles stopped them, which is the only way that a leg can fail.
+// Returns false if max_particles or the end of the clock stopped them. Nothing else fails a leg.
 fn fly_legs(edit machine: Machine, legs: [Leg]) -> Bool {
   claim records_times(old machine, machine, old machine.seconds + 1, machine.seconds)
   claim old machine.seconds <= machine.seconds
-  claim result or machine.debris.particles.size >= machine.max_particles
+  claim result or machine.is_at_limit()
 
   for leg in legs {
     machine.fly_leg(leg) catch _ { return false }

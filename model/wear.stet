@@ -164,9 +164,16 @@ pub fn Surface.new(part: Part) -> Surface {
   Surface { part, damage_mm2: part.initial_mm2, failed_at, shedding: Shedding.new(part.flakes) }
 }
 
+fn Surface.growth_mm2(self, duty: F64) -> F64 { value_at(@part.wear, @damage_mm2) * duty }
+
+// Whether a second at this duty would neither wear it nor take a flake off it.
+pub fn Surface.is_still(self, duty: F64) -> Bool {
+  not @has_loose_flake() and @growth_mm2(duty) == 0.0
+}
+
 // Wears the surface for the second that ends at `now`.
 pub fn Surface.wear(edit self, duty: F64, now: Int) {
-  growth_mm2 = value_at(@part.wear, @damage_mm2) * duty
+  growth_mm2 = @growth_mm2(duty)
   @worn_mm2 += growth_mm2
   @add_damage(growth_mm2, now)
 }
