@@ -125,6 +125,32 @@ static void test_nights_on_the_ground_cost_little(int64_t seeds) {
   compare("a night after each flight", demo_study(seeds), study, check_both_fail);
 }
 
+static double value_at(flakes_PointList curve, double x) {
+  if (x <= curve.data[0].x) return curve.data[0].y;
+  for (size_t i = 1; i < curve.size; i++) {
+    flakes_Point left = curve.data[i - 1], right = curve.data[i];
+    if (x < right.x) return left.y + (right.y - left.y) * ((x - left.x) / (right.x - left.x));
+  }
+  return curve.data[curve.size - 1].y;
+}
+
+// The same curve, with a point at every hundredth from 0 to `end`. Its memory is never freed.
+static flakes_PointList tabulated(flakes_PointList curve, double end) {
+  size_t size = llround(end * 100) + 1;
+  flakes_Point *points = malloc(size * sizeof *points);
+  assert(points);
+  for (size_t i = 0; i < size; i++) points[i] = (flakes_Point){i / 100.0, value_at(curve, i / 100.0)};
+  return (flakes_PointList){points, size, 0};
+}
+
+static void test_long_wear_tables_change_nothing(int64_t seeds) {
+  flakes_Study study = with_own_parts(demo_study(seeds));
+  for (size_t at = 0; at < COUNT(sound_parts); at++) {
+    study.design.parts.data[at].wear = tabulated(sound_parts[at].wear, sound_parts[at].failure_mm2);
+  }
+  compare("wear at every 0.01 mm2", demo_study(seeds), study, check_same_record);
+}
+
 // The argument is how many seeds to give the whole of the demo's study.
 int main(int argc, char **argv) {
   assert(argc == 2);
@@ -132,4 +158,5 @@ int main(int argc, char **argv) {
   test_repeated_rows_give_the_same_records();
   test_a_histogram_gives_about_the_same_notice("each size spread over 21", 21);
   test_nights_on_the_ground_cost_little(seeds);
+  test_long_wear_tables_change_nothing(seeds);
 }
