@@ -151,6 +151,57 @@ static void test_long_wear_tables_change_nothing(int64_t seeds) {
   compare("wear at every 0.01 mm2", demo_study(seeds), study, check_same_record);
 }
 
+// The pinion sheds 30,000 fine flakes, most of which settle, in a flight of short legs. So every
+// curve is read often.
+static void test_no_list_costs_much_by_its_length(void) {
+  static flakes_Leg legs[120];
+  for (size_t i = 0; i < COUNT(legs); i++) legs[i] = (flakes_Leg){30, 0.9, 1, 1, 90};
+  flakes_Study study = pinion_study();
+  study.seed_count = 10;
+  study.schedule.flight = (flakes_LegList)LIST(legs);
+
+  flakes_Part parts[COUNT(sound_parts)];
+  memcpy(parts, sound_parts, sizeof parts);
+  parts[PINION].flakes = (flakes_FlakeSizeList)SIZES({50, 1});
+  study.design.parts = (flakes_PartList)LIST(parts);
+  flakes_Zone wide_zones[COUNT(zones)];
+  memcpy(wide_zones, zones, sizeof zones);
+  wide_zones[SUMP].floor_cm2 *= 30;
+  study.design.zones.data = wide_zones;
+
+  flakes_Study varied = study;
+  flakes_Part long_parts[COUNT(parts)];
+  memcpy(long_parts, parts, sizeof parts);
+  flakes_Zone long_zones[COUNT(zones)];
+  memcpy(long_zones, wide_zones, sizeof zones);
+  flakes_Filter filter = filters[0];
+  flakes_Plug plug = layouts[0].plugs.data[0];
+  varied.design.parts.data = long_parts;
+  varied.design.zones.data = long_zones;
+  varied.design.filters.data = &filter;
+  varied.layouts.data = &(flakes_Layout){{&plug, 1, 0}};
+
+  struct { const char *title; flakes_PointList *curve; } curves[] = {
+      {"a long viscosity", &varied.design.oil.viscosity},
+      {"a long lift", &long_zones[SUMP].lift},
+      {"a long wear", &long_parts[PINION].wear},
+      {"a long dent_chance", &long_parts[BRONZE_CAGE].dent_chance},
+      {"a plug's long capture", &plug.capture},
+      {"a filter's long capture", &filter.capture},
+  };
+  for (size_t i = 0; i < COUNT(curves); i++) {
+    flakes_PointList plain = *curves[i].curve;
+    *curves[i].curve = tabulated(plain, 200);
+    compare(curves[i].title, study, varied, check_same_record);
+    *curves[i].curve = plain;
+  }
+
+  static flakes_FlakeSize rows[20000];
+  for (size_t i = 0; i < COUNT(rows); i++) rows[i] = parts[PINION].flakes.data[0];
+  long_parts[PINION].flakes = (flakes_FlakeSizeList)LIST(rows);
+  compare("20,000 rows of sizes", study, varied, check_same_record);
+}
+
 // The argument is how many seeds to give the whole of the demo's study.
 int main(int argc, char **argv) {
   assert(argc == 2);
@@ -159,4 +210,5 @@ int main(int argc, char **argv) {
   test_a_histogram_gives_about_the_same_notice("each size spread over 21", 21);
   test_nights_on_the_ground_cost_little(seeds);
   test_long_wear_tables_change_nothing(seeds);
+  test_no_list_costs_much_by_its_length();
 }
