@@ -121,7 +121,9 @@ A study runs on one core, and takes as long as flying its trials by hand: about 
 the demo's. It holds one gearbox at a time. A million records took 116 MB, before their catches.
 
 ## The model
-- **Curves** are straight between their points, and level beyond their ends.
+- **Curves** are straight between their points, and level beyond their ends. A curve's length
+  hardly affects the time that flying takes, and nor does the number of rows of flake sizes. Each
+  new gearbox or trial checks and copies them once.
 - **Wear.** Damage is an area, which grows by the part's curve with each load cycle. What wears away
   comes off as discs, a tenth as thick as they're wide.
 - **Shedding.** A part's flakes come off one after another, each in the second after the worn area
@@ -210,8 +212,8 @@ would meet them all. These are only tested:
 - Which designs, flows and studies are accepted, and which fault a refusal names.
 - That a seed repeats its results, however the flying or parking is split into calls, and that
   nothing would have happened in the seconds that a leg skips.
-- The calls from C, that a report takes no longer with more particles, and a study's speed and
-  memory.
+- The calls from C, that a report takes no longer with more particles, that long lists and time on
+  the ground cost little, and a study's speed and memory.
 
 Indexes and arithmetic are checked at run time. If such a check fails, or memory runs out, the C
 program aborts, unless it made the call inside `flakes_TRY`.

@@ -19,11 +19,28 @@ pub fn is_curve(points: [Point], allows_y: fn(F64) -> Bool) -> Bool {
     and every i in 1..points.size { points[i - 1].x < points[i].x }
 }
 
-// A curve is straight between its points, and level beyond its ends.
-pub fn value_at(points: [Point], x: F64) -> F64 {
-  require not points.is_empty()
+// Whether x lies just before point number `next`, or past the last one if that's the curve's size.
+pub spec fn is_next(points: [Point], next: Int, x: F64) -> Bool {
+  0 <= next <= points.size
+    and (next == 0 or not (x < points[next - 1].x))
+    and (next == points.size or x < points[next].x)
+}
 
-  next = points.find_where(point => x < point.x) else return points[points.size - 1].y
+pub fn next_point(points: [Point], x: F64) -> Size {
+  claim is_next(points, result, x)
+
+  points.partition_point(point => not (x < point.x))
+}
+
+// A curve is straight between its points, and level beyond its ends.
+pub fn value_at(points: [Point], x: F64) -> F64 { value_before(points, next_point(points, x), x) }
+
+// The same as value_at, for a caller that already has the next point.
+pub fn value_before(points: [Point], next: Size, x: F64) -> F64 {
+  require not points.is_empty()
+  proved require is_next(points, next, x)
+
+  if next == points.size { return points[next - 1].y }
   if next == 0 { return points[0].y }
 
   (left, right) = (points[next - 1], points[next])

@@ -1,7 +1,9 @@
 // How a gear's or a bearing's surface is damaged, and when it sheds a flake.
 
 import math { pi }
-import ./curve { Point, is_amount, is_chance, is_curve, is_positive, value_at }
+import ./curve {
+  Point, is_amount, is_chance, is_curve, is_next, is_positive, next_point, value_before,
+}
 import ./problem { insist }
 
 // A gear holds how many other gears it meshes with, and a bearing how many rollers it has.
@@ -131,7 +133,10 @@ pub type Surface {
   // The damage that has grown under load, which is what turns into flakes.
   worn_mm2: F64 = 0.0,
   shedding: Shedding,
+  // The wear curve's first point past the damage. It's kept so that no second has to search for it.
+  next_point: Size,
 }
+  claim is_next(@part.wear, @next_point, @damage_mm2)
   claim @damage_mm2 >= 0.0
   claim (@failed_at is not none) == (@damage_mm2 >= @part.failure_mm2)
   // **No repair.**
@@ -161,10 +166,18 @@ pub fn Surface.new(part: Part) -> Surface {
   require part.initial_mm2 >= 0.0
 
   failed_at: Int? = if part.initial_mm2 >= part.failure_mm2 { 0 } else { none }
-  Surface { part, damage_mm2: part.initial_mm2, failed_at, shedding: Shedding.new(part.flakes) }
+  Surface {
+    part,
+    damage_mm2: part.initial_mm2,
+    failed_at,
+    shedding: Shedding.new(part.flakes),
+    next_point: next_point(part.wear, part.initial_mm2),
+  }
 }
 
-fn Surface.growth_mm2(self, duty: F64) -> F64 { value_at(@part.wear, @damage_mm2) * duty }
+fn Surface.growth_mm2(self, duty: F64) -> F64 {
+  value_before(@part.wear, @next_point, @damage_mm2) * duty
+}
 
 // Whether a second at this duty would neither wear it nor take a flake off it.
 pub fn Surface.is_still(self, duty: F64) -> Bool {
@@ -195,6 +208,10 @@ pub fn Surface.raise_damage_to(edit self, damage_mm2: F64, now: Int) {
   proved require damage_mm2 >= @damage_mm2
 
   @damage_mm2 = damage_mm2
+  if @next_point < @part.wear.size and not (damage_mm2 < @part.wear[@next_point].x) {
+    @next_point = next_point(@part.wear, damage_mm2)
+  }
+
   if @failed_at is none and @damage_mm2 >= @part.failure_mm2 { @failed_at = now }
 }
 

@@ -1,3 +1,4 @@
+import ./curve { value_at }
 import ./problem { Fault, Problem }
 import ./samples { flat, sample_gear }
 
@@ -33,6 +34,22 @@ test "a rate in proportion to the damage grows it exponentially" {
   part = Part { ..sample_gear(), wear, initial_mm2: 1.0 }
   expect worn(part, 20_000).damage_mm2.is_near(F64(2).exp(), 0.001)
   expect worn(Part { ..part, initial_mm2: 0.0 }, 20_000).damage_mm2 == 0.0
+}
+
+test "a surface follows its curve through any jumps in its damage" (
+  rates: [u8; 30],
+  jumps: List<u8>,
+) {
+  // The curve has a point at each whole mm² from 1 to 30, and the damage goes by quarters.
+  wear = List.filled_by(30, at => Point { x: F64(at + 1), y: F64(rates[at]) })
+  var surface = Surface.new(Part { ..sample_gear(), wear }), quarters = 0
+  for jump in jumps {
+    quarters += jump % 20
+    surface.raise_damage_to(F64(quarters) / 4.0, 0)
+    (left, right) = (rates[(quarters / 4 - 1).clamp(0, 29)], rates[(quarters / 4).clamp(0, 29)])
+    expected = F64(Int(left) * (4 - quarters % 4) + Int(right) * (quarters % 4)) / 4.0
+    expect surface.growth_mm2(1.0) == expected and value_at(wear, surface.damage_mm2) == expected
+  }
 }
 
 test "a part fails in the second that it reaches its limit, and goes on wearing" {
