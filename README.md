@@ -158,6 +158,9 @@ unproved.
 
 - **No particle is lost.** No call loses one, changes its source or size, or brings back a drained
   one. Its source is a part of your design, and its type gives it exactly one of the four states.
+- **What wears away is shed.** Each particle has a size that its part lists, and a part's particles
+  never add up to more than it has worn. After each second that's flown in full, what it had worn
+  before that second and hasn't shed is less than one flake of a listed size.
 - **Only with the flow.** After `fly`, a chain of flowing passages leads to each particle from where
   it was, or from its part's zone if it's new. The chain has at most one passage for each second
   that the pump ran, and a newly caught particle's chain ends with its plug's or filter's passage.
@@ -197,12 +200,12 @@ unproved.
   The ranking lists each layout once, by most trials that are timely or warned in time, then fewest
   missed, fewest plugs and your order.
 
-The proofs don't say that anything wears, sheds or moves, so a gearbox that never shed a flake
-would meet them all. These are only tested:
+The proofs don't say that anything wears, dents or moves, so a gearbox that never wore would meet
+them all. These are only tested:
 - That parts wear and are dented, and that particles move and are caught, at the rates that your
   design and each leg give. rates.tests compares them with numbers that were worked out by hand.
-- That worn metal comes off as flakes, when it does, and that their sizes are the ones you listed,
-  in their shares, however they're listed. shedding.tests tries drawn lists of sizes.
+- That what a part counts as worn is the damage that grew under load, the formula for its flakes'
+  area, and that each size gets its share, however they're listed. shedding.tests tries drawn lists.
 - That flowing oil never leaves a particle stranded, where its zone's `lift` lets it rise.
 - That a time is the exact second within a longer call, and the formula for a catch's area.
 - That a trial's gearbox is made, flown, serviced and stopped just as it would be by hand, and that

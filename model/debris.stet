@@ -84,6 +84,15 @@ pub spec fn catch_um2(particles: [Particle], filter: Int) -> Int {
   })
 }
 
+// The sum of the squares of the sizes of a part's particles, wherever they are.
+pub spec fn shed_um2(particles: [Particle], source: Int) -> Int {
+  particles.sum(particle => if particle.source == source {
+    particle.size_um * particle.size_um
+  } else {
+    0
+  })
+}
+
 spec fn same_catches(before: [Particle], after: [Particle]) -> Bool {
   every at: Int {
     catch_um(after, at) == catch_um(before, at) and catch_um2(after, at) == catch_um2(before, at)

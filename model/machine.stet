@@ -5,7 +5,7 @@ import ./circuit { Circuit, is_outlet }
 import ./curve { is_amount, value_at }
 import ./debris {
   Debris, Holder, Particle, catch_um, catch_um2, changes_only, holds_flake, keeps_particles,
-  stays_within,
+  shed_um2, stays_within,
 }
 import ./design { Design, Leg }
 import ./drift { Current, Drift, Oil, adds_wait, currents, keeps_sludge }
@@ -13,7 +13,7 @@ import ./problem { insist }
 import ./times { records_times }
 import ./traps { Traps, keeps_fittings }
 import ./travel { is_one_move, journey_goes_on, most_passages, one_second, went_with_flow }
-import ./wear { Surface, keeps_damage, keeps_parts }
+import ./wear { Surface, has_shed_wear, is_listed, keeps_damage, keeps_parts }
 
 pub type Machine {
   oil: Oil,
@@ -48,6 +48,11 @@ pub type Machine {
   }
   // **A true catch.** The load that a filter goes by is that of the particles in it.
   claim every at, fitted in @traps.filters { fitted.catch_um2 == catch_um2(@debris.particles, at) }
+  // **What wears away is shed.** What a part counts as shed is just its particles.
+  claim every at, surface in @surfaces { surface.shed_um2() == shed_um2(@debris.particles, at) }
+  claim every particle in @debris.particles {
+    is_listed(@surfaces[particle.source].part.flakes, particle.size_um)
+  }
   // A particle waits for one move at a time, and there's no wait for one that's yet to be shed.
   claim every id: Size {
     @drift.waits(id) <= if id < @debris.particles.size { 1 } else { 0 }
@@ -209,6 +214,11 @@ inline fn Machine.fly_second(edit self, leg: Leg, zone_currents: [Current], duti
   claim @seconds == old @seconds + if succeeds { 1 } else { 0 }
   claim if fails { @is_at_limit() }
 
+  // **What wears away is shed.**
+  claim if succeeds {
+    every at, was in old @surfaces { has_shed_wear(was, @surfaces[at]) }
+  }
+
   first_new = @debris.particles.size
   @shed_loose_flakes()
   @advance_clock(1)
@@ -254,6 +264,9 @@ fn Machine.shed_loose_flakes(edit self) {
 
   claim records_times(old self, self, @seconds, @seconds)
   claim if fails { @debris.particles.size >= @max_particles }
+  claim if succeeds {
+    every at, was in old @surfaces { has_shed_wear(was, @surfaces[at]) }
+  }
 
   for source in 0..@surfaces.size {
     while @surfaces[source].has_loose_flake() {

@@ -50,6 +50,10 @@ pub fn Part.check(self, index: Int) {
   insist(is_curve(@dent_chance, is_chance) and is_amount(@dent_factor), :part_dents, index)
 }
 
+pub spec fn is_listed(flakes: [FlakeSize], size_um: Int) -> Bool {
+  flakes.any(flake => flake.size_um == size_um)
+}
+
 fn FlakeSize.is_valid(self) -> Bool { 1 <= @size_um <= 1_000_000_000 and is_positive(@share) }
 
 // A tooth is loaded once by each mesh. A bearing's cage turns at about half the shaft's speed, so
@@ -79,11 +83,19 @@ type Band { size_um: Size, fraction: F64 }
 
 // Returns a band for each size, from the smallest up. The last one's fraction is exactly 1.
 fn bands_of(flakes: [FlakeSize]) -> List<Band> {
+  claim every band in result { is_listed(flakes, band.size_um) }
+
   var shares = Map<Int, F64>()
-  for flake in flakes { shares.get_or_insert(flake.size_um, 0.0) += flake.share }
+  for flake in flakes {
+    invariant every size_um, _ in shares { is_listed(flakes, size_um) }
+
+    shares.get_or_insert(flake.size_um, 0.0) += flake.share
+  }
 
   var bands = List<Band>(), total = 0.0
   for size_um in shares.keys().sorted() {
+    invariant every band in bands { is_listed(flakes, band.size_um) }
+
     total += shares[size_um] / flake_area_mm2(size_um)
     bands.push(Band { size_um, fraction: total })
   }
@@ -99,30 +111,42 @@ const golden_step = 0.618_033_988_749_895
 // A part's flakes come off one after another, each as soon as the wear covers it and all before it.
 type Shedding {
   bands: List<Band>,
+  largest_um: Size,
+  // The sum of the squares of the sizes that have come off. A sum of their areas would drift.
+  shed_um2: i128 = 0,
   // The next flake is this far through the bands, from 0 to below 1.
   place: F64 = 0.0,
   next_um: Size = 0,
-  // The sum of the squares of the sizes so far, including the next. A sum of areas would drift.
-  total_um2: i128 = 0,
   // The worn area at which the next flake comes off.
   due_mm2: F64 = 0.0,
 }
 
 fn Shedding.new(flakes: [FlakeSize]) -> Shedding {
-  var shedding = Shedding { bands: bands_of(flakes) }
+  bands = bands_of(flakes)
+  var shedding = Shedding { largest_um: bands[bands.size - 1].size_um, bands }
   shedding.advance()
   shedding
 }
 
+// Counts the next flake as shed, and picks the one after it.
 fn Shedding.advance(edit self) {
+  @shed_um2 += @next_um * @next_um
   @place += golden_step
   if @place >= 1.0 { @place -= 1.0 }
   @next_um = @bands[@bands.partition_point(band => band.fraction <= @place)].size_um
-  @total_um2 += @next_um * @next_um
+  @due_mm2 = @area_mm2(@shed_um2 + @next_um * @next_um)
+}
 
-  // It's counted in flakes of the largest size, which is a whole number if that's the only size.
-  largest_um = @bands[@bands.size - 1].size_um
-  @due_mm2 = F64(@total_um2) / F64(largest_um * largest_um) * flake_area_mm2(largest_um)
+// The area of some flakes, from the sum of the squares of their sizes. It goes by a count of the
+// largest flakes, which is exact if that's the only size.
+fn Shedding.area_mm2(self, um2: i128) -> F64 {
+  F64(um2) / (F64(@largest_um) * F64(@largest_um)) * flake_area_mm2(@largest_um)
+}
+
+// Whether the next flake is due at the area of itself and all those before it.
+spec fn Shedding.is_due_in_full(self) -> Bool {
+  um2 = i128.of(@shed_um2 + @next_um * @next_um) else return false
+  identical(@due_mm2, @area_mm2(um2))
 }
 
 pub type Surface {
@@ -137,6 +161,12 @@ pub type Surface {
   next_point: Size,
 }
   claim is_next(@part.wear, @next_point, @damage_mm2)
+  // **What wears away is shed.** It's never more than has worn, and only in the listed sizes.
+  claim @shedding.shed_um2 == 0 or @shedding.area_mm2(@shedding.shed_um2) <= @worn_mm2
+  claim is_listed(@part.flakes, @shedding.next_um)
+    and every band in @shedding.bands { is_listed(@part.flakes, band.size_um) }
+  claim @shedding.is_due_in_full()
+  claim @worn_mm2 >= 0.0
   claim @damage_mm2 >= 0.0
   claim (@failed_at is not none) == (@damage_mm2 >= @part.failure_mm2)
   // **No repair.**
@@ -187,8 +217,8 @@ pub fn Surface.is_still(self, duty: F64) -> Bool {
 // Wears the surface for the second that ends at `now`.
 pub fn Surface.wear(edit self, duty: F64, now: Int) {
   growth_mm2 = @growth_mm2(duty)
-  @worn_mm2 += growth_mm2
   @add_damage(growth_mm2, now)
+  @worn_mm2 += growth_mm2
 }
 
 // A dent takes off no metal, but it moves the surface along its wear curve.
@@ -213,6 +243,14 @@ pub fn Surface.raise_damage_to(edit self, damage_mm2: F64, now: Int) {
   }
 
   if @failed_at is none and @damage_mm2 >= @part.failure_mm2 { @failed_at = now }
+}
+
+pub spec fn Surface.shed_um2(self) -> Int { @shedding.shed_um2 }
+
+// Whether all that `before` had worn has come off, but for less than one flake of a listed size.
+pub spec fn has_shed_wear(before: Surface, after: Surface) -> Bool {
+  is_listed(after.part.flakes, after.shedding.next_um)
+    and not (before.worn_mm2 >= after.shedding.due_mm2)
 }
 
 pub fn Surface.has_loose_flake(self) -> Bool { @worn_mm2 >= @shedding.due_mm2 }
