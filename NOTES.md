@@ -1,10 +1,8 @@
 # Notes
 
 ## Open questions
-- **What should `start_pit` do with an area below the part's present damage?** The ticket says that
-  the damage becomes that area, but that would be a repair, which rule 4 forbids. For now the call
-  is refused, with the fault `pit_below_damage`. Dents count as damage, so this can happen to a part
-  that was never pitted. Would you rather have it succeed, and leave the larger damage as it is?
+- **Should a timely trial beat one that's only warned in time, in a tie?** The ticket ranks by the
+  two together, "and then as today". For now that means fewest missed next, so the two count alike.
 
 ## Rules that always hold
 1. Every particle has one source, and is always suspended, settled, caught or drained. None is lost
@@ -95,8 +93,7 @@
   failure, misses included. Of n notices in rising order, percentile p is number n × p / 100,
   rounded up, counting from 1.
 - Layouts are ranked over all pits: most trials that are timely or warned in time, then fewest
-  missed, fewest plugs, and the order given. A timely trial counts for no more than one that's warned
-  in time, even in a tie.
+  missed, fewest plugs, and the order given.
 - Before anything is flown, a study is refused if any trial's gearbox or flight would be. So a bad
   `initial_mm2` in the design passes only if every pit replaces it. It's also refused for no
   layouts, pits or seeds, seeds past the largest, over a million trials, a pit on no part, a flight

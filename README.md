@@ -73,7 +73,7 @@ int main(void) {
 | `fly` | Runs it through legs, each with a torque, speed, pump delivery and oil temperature |
 | `change_oil`, `clean_plug`, `replace_filter` | Drains the particles that are in that one thing |
 | `set_flows` | Reroutes the oil, as when a jet blocks |
-| `start_pit` | Makes a part's damage a given area, before, between or after flights. It refuses an area below the part's present damage, since nothing repairs a part |
+| `start_pit` | Makes a part's damage a given area, before, between or after flights. It refuses an area below the part's present damage, including its dents, since nothing repairs a part |
 | `report` | Gives warning times, catches, damage, failure times and where each part's flakes are |
 | `particles` | Lends every particle's source, size and state, until the gearbox next changes |
 
@@ -99,6 +99,8 @@ which a part fails, with the last flight, or when `max_particles` stops it.
 | `cut_short` | no | `max_particles` stopped the trial |
 | `warned_only` | no | A plug warned, and the flights ran out |
 | `quiet` | no | No plug warned, and the flights ran out |
+
+Notice is clock time, and includes time on the ground.
 
 A trial is also **warned in time** if no part failed, and its first warning came at least the needed
 notice before the trial ended. It may be `warned_only` or `cut_short`. Such a trial doesn't show
