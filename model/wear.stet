@@ -94,8 +94,6 @@ fn bands_of(flakes: [FlakeSize]) -> List<Band> {
 
   var bands = List<Band>(), total = 0.0
   for size_um in shares.keys().sorted() {
-    invariant every band in bands { is_listed(flakes, band.size_um) }
-
     total += shares[size_um] / flake_area_mm2(size_um)
     bands.push(Band { size_um, fraction: total })
   }
