@@ -74,7 +74,8 @@ static void check_same_reports(flakes_Report a, flakes_Report b) {
   for (size_t at = 0; at < a.parts.size; at++) {
     flakes_PartReport x = a.parts.data[at], y = b.parts.data[at];
     assert(x.damage_mm2 == y.damage_mm2 && x.dents == y.dents);
-    assert(have_same_time(x.failed_at, y.failed_at) && memcmp(&x.shed, &y.shed, sizeof x.shed) == 0);
+    assert(have_same_time(x.failed_at, y.failed_at));
+    assert(memcmp(&x.shed, &y.shed, sizeof x.shed) == 0);
   }
 
   flakes_PlugReport p = a.plugs.data[0], q = b.plugs.data[0];

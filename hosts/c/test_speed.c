@@ -27,7 +27,8 @@ static void compare(const char *title, flakes_Study plain, flakes_Study varied,
                     void check(flakes_Trial, flakes_Trial)) {
   clock_t plain_time = 0, varied_time = 0;
   for (int64_t seed = 0; seed < plain.seed_count; seed++) {
-    flakes_Findings a = run_seed(plain, seed, &plain_time), b = run_seed(varied, seed, &varied_time);
+    flakes_Findings a = run_seed(plain, seed, &plain_time);
+    flakes_Findings b = run_seed(varied, seed, &varied_time);
     for (size_t i = 0; i < a.trials.size; i++) check(a.trials.data[i], b.trials.data[i]);
     flakes_drop_Findings(&a);
     flakes_drop_Findings(&b);
@@ -37,10 +38,12 @@ static void compare(const char *title, flakes_Study plain, flakes_Study varied,
 }
 
 static void check_same_record(flakes_Trial a, flakes_Trial b) {
-  assert(a.outcome == b.outcome && a.ended_at == b.ended_at && a.failure.is_some && b.failure.is_some);
+  assert(a.outcome == b.outcome && a.ended_at == b.ended_at);
+  assert(a.failure.is_some && b.failure.is_some);
   assert(a.failure.value.seconds == b.failure.value.seconds);
   assert(a.failure.value.part == b.failure.value.part);
-  assert(a.notice_seconds.value == b.notice_seconds.value && a.warning.is_some == b.warning.is_some);
+  assert(a.notice_seconds.value == b.notice_seconds.value);
+  assert(a.warning.is_some == b.warning.is_some);
   if (!a.warning.is_some) return;
 
   flakes_Warning x = a.warning.value, y = b.warning.value;
@@ -139,7 +142,9 @@ static flakes_PointList tabulated(flakes_PointList curve, double end) {
   size_t size = llround(end * 100) + 1;
   flakes_Point *points = malloc(size * sizeof *points);
   assert(points);
-  for (size_t i = 0; i < size; i++) points[i] = (flakes_Point){i / 100.0, value_at(curve, i / 100.0)};
+  for (size_t i = 0; i < size; i++) {
+    points[i] = (flakes_Point){i / 100.0, value_at(curve, i / 100.0)};
+  }
   return (flakes_PointList){points, size, 0};
 }
 
