@@ -33,9 +33,11 @@ pub type Machine {
   // The design stays as it was given, but for its flows.
   claim every method { keeps_design(old self, self) }
   claim every method except [set_flows] { identical(@circuit, old @circuit) }
-  // **One source.** It's a part of the design, and a magnetic one if the particle is on a plug.
+  // **One source.** It's a part of the design that lists the particle's size, and a magnetic one if
+  // the particle is on a plug.
   claim every particle in @debris.particles {
     particle.source < @surfaces.size
+      and is_listed(@surfaces[particle.source].part.flakes, particle.size_um)
       and (particle.state is not :caught(:plug(_)) or @surfaces[particle.source].part.is_magnetic)
   }
   claim @debris.whereabouts.size == @surfaces.size
@@ -50,9 +52,6 @@ pub type Machine {
   claim every at, fitted in @traps.filters { fitted.catch_um2 == catch_um2(@debris.particles, at) }
   // **What wears away is shed.** What a part counts as shed is just its particles.
   claim every at, surface in @surfaces { surface.shed_um2() == shed_um2(@debris.particles, at) }
-  claim every particle in @debris.particles {
-    is_listed(@surfaces[particle.source].part.flakes, particle.size_um)
-  }
   // A particle waits for one move at a time, and there's no wait for one that's yet to be shed.
   claim every id: Size {
     @drift.waits(id) <= if id < @debris.particles.size { 1 } else { 0 }
