@@ -3,22 +3,17 @@
 import ./flakes { Gearbox }
 import ./model/design { Design, Leg }
 import ./model/problem { Problem }
-import ./model/samples { cruise, flat, plug_a, rig }
+import ./model/samples { cruise, flat, rig, rig_gear, rig_neighbor }
 import ./model/wear { Part }
 
-// The rig's gear, pitted, and beside it one that never wears. The plug takes each flake before it
-// can come around again.
-fn two_gears() -> Design {
-  gear = Part { ..rig().parts[0], dent_chance: flat(1.0), dent_factor: 0.5 }
-  Design {
-    ..rig(),
-    parts: [Part { ..gear, initial_mm2: 1.0 }, Part { ..gear, wear: flat(0.0), failure_mm2: 1.0 }],
-    plugs: [plug_a()],
-  }
+// Any other part's flake would dent either gear, but only the first sheds. On the rig, the plug
+// takes each flake before it can come around again.
+fn two_gears() -> List<Part> {
+  [Part { ..rig_gear(1.0), dent_chance: flat(1.0), dent_factor: 0.5 }, rig_neighbor(1.0)]
 }
 
 test "a flake dents the gear beside the one that sheds it" {
-  var gearbox = Gearbox.new(two_gears(), 1)
+  var gearbox = Gearbox.new(rig(two_gears()), 1)
   gearbox.fly([cruise(1000)])
   report = gearbox.report()
   expect report.parts[1].dents == 12 and report.parts[1].damage_mm2.is_near(4.712389, 5.0e-7)
@@ -35,7 +30,7 @@ test "the dent goes by the load in the second that the flake enters the oil, and
     (Leg { ..cruise(1), speed: 0.0 }, 0),
   )
 
-  var gearbox = Gearbox.new(two_gears(), 1)
+  var gearbox = Gearbox.new(rig(two_gears()), 1)
   gearbox.fly([cruise(79)])
   expect gearbox.particles().is_empty() and gearbox.report().parts[1].dents == 0
 
@@ -44,7 +39,7 @@ test "the dent goes by the load in the second that the flake enters the oil, and
 }
 
 test "a second that the particle limit stops isn't flown, and its flakes dent nothing" {
-  var design = Design { ..two_gears(), max_particles: 5 }
+  var design = rig(two_gears(), max_particles: 5)
   design.parts[0].wear = flat(1.0e5)  // That's a dozen flakes in each second.
   var gearbox = Gearbox.new(design, 1)
   expect gearbox.fly([cruise(10)]) fails Problem { fault: :too_many_particles, .. }

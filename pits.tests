@@ -6,18 +6,14 @@ import ./model/curve { Point }
 import ./model/design { Design }
 import ./model/problem { Problem }
 import ./model/report { PartReport }
-import ./model/samples { cruise, plug_a, rig }
+import ./model/samples { cruise, rig, rig_gear }
 import ./model/wear { Part }
 
 // The rig's gear, but it doesn't wear while it has no damage. From 1 mm² up it wears 0.01 mm² a
 // second.
 fn sound_gear() -> Part {
   wear: List<Point> = [Point { x: 0.0, y: 0.0 }, Point { x: 1.0, y: 100.0 }]
-  Part { ..rig().parts[0], wear, dent_chance: [Point { x: 0.0, y: 0.0 }] }
-}
-
-fn rig_with(parts: [Part], max_particles: Int = 1000) -> Gearbox {
-  Gearbox.new(Design { ..rig(), parts, plugs: [plug_a()], max_particles }, 1)
+  Part { ..rig_gear(), wear }
 }
 
 fn has_damage(gearbox: Gearbox, part: Int, area_mm2: F64) -> Bool {
@@ -27,7 +23,7 @@ fn has_damage(gearbox: Gearbox, part: Int, area_mm2: F64) -> Bool {
 fn flakes_from(source: Int, count: Int) -> Tally { Tally { size_um: 1000, source, count } }
 
 test "a pit opens in a gear that has flown, which wears on from there" {
-  var gearbox = rig_with([sound_gear()])
+  var gearbox = Gearbox.new(rig([sound_gear()]), 1)
   gearbox.fly([cruise(500)])
   gearbox.start_pit(0, 1.0)
   expect gearbox.report().seconds == 500 and gearbox.particles().is_empty()
@@ -41,8 +37,8 @@ test "a pit opens in a gear that has flown, which wears on from there" {
 }
 
 test "a pit before the first flight is the same as initial damage" {
-  var pitted = rig_with([sound_gear()])
-  var made = rig_with([Part { ..sound_gear(), initial_mm2: 1.0 }])
+  var pitted = Gearbox.new(rig([sound_gear()]), 1)
+  var made = Gearbox.new(rig([Part { ..sound_gear(), initial_mm2: 1.0 }]), 1)
   pitted.start_pit(0, 1.0)
   pitted.fly([cruise(1000)])
   made.fly([cruise(1000)])
@@ -52,7 +48,7 @@ test "a pit before the first flight is the same as initial damage" {
 }
 
 test "a second pit replaces the damage, and what was worn toward the next flake still counts" {
-  var gearbox = rig_with([sound_gear()])
+  var gearbox = Gearbox.new(rig([sound_gear()]), 1)
   gearbox.start_pit(0, 1.0)
   gearbox.fly([cruise(200)])
   expect has_damage(gearbox, 0, 3.0) and gearbox.report().plugs[0].caught == [flakes_from(0, 2)]
@@ -68,7 +64,7 @@ test "a second pit replaces the damage, and what was worn toward the next flake 
 }
 
 test "a pit of the failure area fails the gear at once, and a later one keeps that time" {
-  var gearbox = rig_with([sound_gear()])
+  var gearbox = Gearbox.new(rig([sound_gear()]), 1)
   gearbox.fly([cruise(500)])
   gearbox.start_pit(0, 9.995)
   expect gearbox.report().parts[0].failed_at == 500
@@ -80,7 +76,7 @@ test "a pit of the failure area fails the gear at once, and a later one keeps th
 }
 
 test "a second gear pits while the first is shedding" {
-  var gearbox = rig_with([sound_gear(), sound_gear()])
+  var gearbox = Gearbox.new(rig([sound_gear(), sound_gear()]), 1)
   gearbox.start_pit(0, 1.0)
   gearbox.fly([cruise(30)])
   gearbox.start_pit(1, 2.0)
@@ -94,7 +90,7 @@ test "a second gear pits while the first is shedding" {
 }
 
 test "a bad part or area is refused, and changes nothing" {
-  var gearbox = rig_with([sound_gear()])
+  var gearbox = Gearbox.new(rig([sound_gear()]), 1)
   gearbox.fly([cruise(500)])
   var untouched = copy gearbox
   for index in [1, -1, Int.max_value(), Int.min_value()] {
@@ -120,13 +116,14 @@ test "a refusal says what's wrong, and names the part" {
     (1, 1.0, "part 1: a pit's area_mm2 can't be less than the damage that the part already has"),
   )
 
-  var gearbox = rig_with([sound_gear(), Part { ..sound_gear(), initial_mm2: 2.0 }]), said = ""
+  var gearbox = Gearbox.new(rig([sound_gear(), Part { ..sound_gear(), initial_mm2: 2.0 }]), 1)
+  var said = ""
   gearbox.start_pit(part, area_mm2) catch problem { said = problem.message() }
   expect said == message
 }
 
 test "a pit never repairs a gear, even one that has failed, and one of its own damage is harmless" {
-  var gearbox = rig_with([sound_gear()])
+  var gearbox = Gearbox.new(rig([sound_gear()]), 1)
   gearbox.start_pit(0, 1.0)
   gearbox.fly([cruise(each(0, 200, 1000))])
   before = gearbox.report()
@@ -141,13 +138,13 @@ test "a pit never repairs a gear, even one that has failed, and one of its own d
 
 test "an undamaged gear takes any area from 0 to 1e9" {
   area_mm2 = each(0.0, 5.0e-324, 1.0e9)
-  var gearbox = rig_with([sound_gear()])
+  var gearbox = Gearbox.new(rig([sound_gear()]), 1)
   gearbox.start_pit(0, area_mm2)
   expect gearbox.report().parts[0].damage_mm2 == area_mm2
 }
 
 test "a pit opens after the particle limit has stopped the clock, which stays stopped" {
-  var gearbox = rig_with([sound_gear(), sound_gear()], max_particles: 2)
+  var gearbox = Gearbox.new(rig([sound_gear(), sound_gear()], max_particles: 2), 1)
   gearbox.start_pit(0, 1.0)
   expect gearbox.fly([cruise(1000)]) fails Problem { fault: :too_many_particles, .. }
 

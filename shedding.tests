@@ -4,13 +4,13 @@ import math { pi }
 import ./flakes { Gearbox }
 import ./model/debris { Particle }
 import ./model/design { Design, Leg }
-import ./model/samples { cruise, flat, plug_a, rig }
+import ./model/samples { cruise, flat, rig, rig_gear }
 import ./model/wear { FlakeSize, Part }
 
-// The rig with plug A and a pit of 1 mm², so that its gear fails at 900 s at the usual rate.
+// The rig with a pit of 1 mm², so that its gear fails at 900 s at the usual rate.
 fn rig_shedding(flakes: [FlakeSize], mm2_per_second: F64 = 0.01, seed: u64 = 1) -> Gearbox {
-  gear = Part { ..rig().parts[0], initial_mm2: 1.0, wear: flat(mm2_per_second * 1.0e4), flakes }
-  Gearbox.new(Design { ..rig(), parts: [gear], plugs: [plug_a()], max_particles: 1_000_000 }, seed)
+  gear = Part { ..rig_gear(1.0), wear: flat(mm2_per_second * 1.0e4), flakes }
+  Gearbox.new(rig([gear], max_particles: 1_000_000), seed)
 }
 
 fn row(size_um: Int, share: F64 = 1.0) -> FlakeSize { FlakeSize { size_um, share } }

@@ -4,7 +4,7 @@ import ./flakes { run_study }
 import ./model/counts { Tally }
 import ./model/design { Design }
 import ./model/problem { Problem, StudyProblem }
-import ./model/samples { cruise, flat, parked, plug_a, rig, rig_study }
+import ./model/samples { cruise, flat, parked, rig, rig_plug, rig_study }
 import ./model/study { Layout, Pit, Study }
 import ./model/summary { Notices, Summary }
 import ./model/traps { Plug }
@@ -87,16 +87,16 @@ test "a trial that runs out of flights has no notice" {
 
 test "the particle limit stops a trial, and not the study" {
   (max_particles, trial) = each((5, unfailed(:cut_short, warning(237), 472)), (12, usual_trial()))
-  study = Study { ..rig_study(), design: Design { ..rig(), max_particles }, seed_count: 3 }
+  study = Study { ..rig_study(), design: rig(max_particles: max_particles), seed_count: 3 }
   expect run_study(study).trials == [u64(7), 8, 9].map(seed => Trial { ..trial, seed })
 }
 
 test "layouts are ranked by the notice that's needed" {
   layouts: List<Layout> = [
-    Layout { plugs: [Plug { ..plug_a(), capture: flat(0.0) }, plug_a()] },
-    Layout { plugs: [plug_a()] },
+    Layout { plugs: [Plug { ..rig_plug(), capture: flat(0.0) }, rig_plug()] },
+    Layout { plugs: [rig_plug()] },
     Layout { plugs: [] },
-    Layout { plugs: [Plug { ..plug_a(), gap_um: 1000 }] },
+    Layout { plugs: [Plug { ..rig_plug(), gap_um: 1000 }] },
   ]
 
   findings = run_study(Study { ..rig_study(), layouts })
@@ -117,7 +117,7 @@ test "the largest seed runs, and none past it" {
 }
 
 test "the design's own plugs are ignored" {
-  plugs: List<Plug> = [Plug { ..plug_a(), gap_um: each(0, 1000) }]
+  plugs: List<Plug> = [Plug { ..rig_plug(), gap_um: each(0, 1000) }]
   expect run_study(Study { ..rig_study(), design: Design { ..rig(), plugs } }).trials
     == [usual_trial()]
 }
@@ -126,11 +126,11 @@ test "the design's own plugs are ignored" {
 fn short_study(needed_notice_seconds: Int, max_flights: Int, max_particles: Int = 1000) -> Study {
   Study {
     ..rig_study(),
-    design: Design { ..rig(), max_particles },
+    design: rig(max_particles: max_particles),
     layouts: [
       Layout { plugs: [] },
-      Layout { plugs: [plug_a()] },
-      Layout { plugs: [Plug { ..plug_a(), gap_um: 1000 }] },
+      Layout { plugs: [rig_plug()] },
+      Layout { plugs: [Plug { ..rig_plug(), gap_um: 1000 }] },
     ],
     pits: [Pit { part: 0, area_mm2: 1.0 }],
     seed_count: 3,

@@ -5,7 +5,7 @@ import ./model/counts { Tally }
 import ./model/design { Design }
 import ./model/report { PlugReport }
 import ./model/samples {
-  flat, idle, pipe, ring, sample_gear, starved, sure_filter, sure_plug, swept_zone,
+  flat, idle, pipe, rig_plug, ring, sample_gear, starved, sure_filter, swept_zone,
 }
 import ./model/traps { Plug }
 import ./model/wear { FlakeSize, Part, flake_area_mm2 }
@@ -17,10 +17,6 @@ fn shedder(size_um: Int, count: Int = 1) -> Part {
     wear: flat((F64(count) + 0.5) * flake_area_mm2(size_um) * 1.0e4),
     flakes: [FlakeSize { size_um, share: 1.0 }],
   }
-}
-
-fn plug(gap_um: Int = 1500, reach_percent: Int = 60) -> Plug {
-  Plug { ..sure_plug(0), gap_um, reach_percent }
 }
 
 // Each part has a zone of its own, whose oil is still. Passage 0 goes from zone 0 to zone 1, and
@@ -60,7 +56,7 @@ fn Gearbox.flush(edit self, part: Int) -> Int {
 }
 
 test "one flake that's wider than the gap warns, from the second that it's caught" {
-  var gearbox = loaded(bench([plug()], [shedder(2000), shedder(2000)]))
+  var gearbox = loaded(bench([rig_plug()], [shedder(2000), shedder(2000)]))
   caught_at = gearbox.flush(0)
   expect gearbox.report().plugs[0] == PlugReport {
     is_warning: true,
@@ -77,7 +73,8 @@ test "one flake that's wider than the gap warns, from the second that it's caugh
 // Catches the flakes in order, as (size in µm, count), and says whether the plug warns after each.
 fn warnings_after(reach_percent: Int, batches: List<(Int, Int)>) -> List<Bool> {
   parts = batches.map(((size_um, count)) => shedder(size_um, count))
-  var gearbox = loaded(bench([plug(1500, reach_percent)], parts)), warnings = List<Bool>()
+  var gearbox = loaded(bench([Plug { ..rig_plug(), reach_percent }], parts))
+  var warnings = List<Bool>()
   for part, (_, count) in batches {
     _ = gearbox.flush(part)
     report = gearbox.report()
@@ -103,7 +100,8 @@ test "at the least reach, one flake still spans the gap, and smaller ones take a
 }
 
 test "a flake that was wiped off no longer counts" {
-  var gearbox = loaded(bench([plug()], [2000, 2000, 400, 2000].map(size_um => shedder(size_um))))
+  var gearbox =
+    loaded(bench([rig_plug()], [2000, 2000, 400, 2000].map(size_um => shedder(size_um))))
   first = gearbox.flush(0)
   _ = gearbox.flush(1)
   gearbox.clean_plug(0)
@@ -123,7 +121,7 @@ test "a flake that was wiped off no longer counts" {
 
 test "a flake on one plug doesn't span another's gap" {
   // Passages 2 and 4 are the two parts' drains.
-  plugs = [Plug { ..plug(2500), passage: 2 }, Plug { ..plug(), passage: 4 }]
+  plugs = [Plug { ..rig_plug(), passage: 2, gap_um: 2500 }, Plug { ..rig_plug(), passage: 4 }]
   var gearbox = loaded(bench(plugs, [shedder(2000), shedder(400)]))
   for part in 0..2 { _ = gearbox.flush(part) }
   expect gearbox.report().plugs == [
@@ -136,7 +134,7 @@ test "a large flake in the filter, or one of bronze that went by, gives no warni
   // One filter is in the steel part's drain, and the other is just behind the plug.
   parts = [shedder(2000), Part { ..shedder(2000), is_magnetic: false }]
   var gearbox =
-    loaded(Design { ..bench([plug()], parts), filters: [sure_filter(2), sure_filter(0)] })
+    loaded(Design { ..bench([rig_plug()], parts), filters: [sure_filter(2), sure_filter(0)] })
   for part in 0..2 { _ = gearbox.flush(part) }
   report = gearbox.report()
   for at in 0..2 {

@@ -74,27 +74,44 @@ pub fn sure_filter(passage: Int) -> Filter {
   Filter { passage, capture: flat(1.0), capacity_mm2: 1000.0 }
 }
 
-// One gear that fails at 1,000 s, in oil so fast that a flake reaches passage 0 in the second that
-// it's shed. That's at 80, 159, 237, 316 and 394 s, and so on, whatever the seed.
-pub fn rig() -> Design {
-  flakes: List<FlakeSize> = [FlakeSize { size_um: 1000, share: 1.0 }]
-  Design {
-    ..ring(),
-    zones: [swept_zone()],
-    passages: [pipe(0, 0, 1.0e6)],
-    parts: [Part { ..sample_gear(), failure_mm2: 9.995, flakes }],
-    max_particles: 1000,
+// It sheds a flake of 1,000 µm at 80, 159, 237, 316 and 394 s, and so on, and is never dented. It
+// fails at 1,000 s, or 100 s sooner for each mm² of initial damage.
+pub fn rig_gear(initial_mm2: F64 = 0.0) -> Part {
+  Part {
+    ..sample_gear(),
+    initial_mm2,
+    failure_mm2: 9.995,
+    flakes: [FlakeSize { size_um: 1000, share: 1.0 }],
+    dent_chance: flat(0.0),
   }
 }
 
 // It catches all of the rig's flakes, and warns at the third.
-pub fn plug_a() -> Plug { Plug { ..sure_plug(0), gap_um: 1500, reach_percent: 60 } }
+pub fn rig_plug() -> Plug { Plug { ..sure_plug(0), gap_um: 1500, reach_percent: 60 } }
 
-// One trial of plug A on the rig, which warns at 237 s and is timely.
+// One zone, whose oil is so fast that a flake reaches the plug in the second that it's shed. So its
+// times are the same whatever the seed.
+pub fn rig(parts: [Part] = [rig_gear()], max_particles: Int = 1000) -> Design {
+  Design {
+    ..ring(),
+    zones: [swept_zone()],
+    passages: [pipe(0, 0, 1.0e6)],
+    parts,
+    plugs: [rig_plug()],
+    max_particles,
+  }
+}
+
+// It never wears, and each of the rig's flakes that enters its zone adds 0.392699 mm² of damage.
+pub fn rig_neighbor(failure_mm2: F64) -> Part {
+  Part { ..rig_gear(), wear: flat(0.0), failure_mm2, dent_chance: flat(1.0), dent_factor: 0.5 }
+}
+
+// One trial of the rig with its plug, which warns at 237 s and is timely.
 pub fn rig_study() -> Study {
   Study {
     design: rig(),
-    layouts: [Layout { plugs: [plug_a()] }],
+    layouts: [Layout { plugs: [rig_plug()] }],
     pits: [Pit { part: 0, area_mm2: 0.0 }],
     first_seed: 7,
     seed_count: 1,

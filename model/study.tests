@@ -1,6 +1,6 @@
 import ./design { Leg }
 import ./problem { Fault, Problem }
-import ./samples { cruise, pipe, plug_a, rig, rig_study, sure_filter }
+import ./samples { cruise, pipe, rig, rig_gear, rig_plug, rig_study, sure_filter }
 import ./wear { Part }
 
 fn scheduled(schedule: Schedule) -> Study { Study { ..rig_study(), schedule } }
@@ -40,7 +40,7 @@ test "a bad study is refused by its field, and the position of its item" {
     (with_pit(0, F64.nan()), Fault.pit_area, 1),
     (of_design(Design { ..rig(), passages: [pipe(0, 1, 1.0)] }), Fault.passage_ends, 0),
     (of_design(Design { ..rig(), filters: [sure_filter(1)] }), Fault.filter_passage, 0),
-    (of_design(Design { ..rig(), max_particles: 0 }), Fault.max_particles, 0),
+    (of_design(rig(max_particles: 0)), Fault.max_particles, 0),
     (flying([cruise(100), cruise(-1)]), Fault.leg_seconds, 1),
     (flying([cruise(100), Leg { ..cruise(0), pump: -1.0 }]), Fault.leg_fractions, 1),
     (flying([]), Fault.flight_seconds, 0),
@@ -77,7 +77,7 @@ test "a study at each limit is accepted" {
 }
 
 test "a refusal names the layout and the plug, or the pit" {
-  bad = Layout { plugs: [plug_a(), Plug { ..plug_a(), gap_um: 0 }] }
+  bad = Layout { plugs: [rig_plug(), Plug { ..rig_plug(), gap_um: 0 }] }
   study = Study { ..rig_study(), layouts: rig_study().layouts + [Layout { plugs: [] }, bad] }
   expect refusal(study)
     == StudyProblem { problem: Problem { fault: :plug_gap, index: 1 }, layout: 2 }
@@ -88,8 +88,8 @@ test "a refusal names the layout and the plug, or the pit" {
 test "the design is refused only for what some trial takes from it" {
   design = Design {
     ..rig(),
-    parts: [Part { ..rig().parts[0], initial_mm2: -1.0 }, rig().parts[0]],
-    plugs: [Plug { ..plug_a(), gap_um: 0 }],
+    parts: [rig_gear(-1.0), rig_gear()],
+    plugs: [Plug { ..rig_plug(), gap_um: 0 }],
   }
 
   expect Study { ..with_pit(0, 1.0), design }.check() succeeds

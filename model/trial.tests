@@ -1,10 +1,8 @@
-import ./samples { cruise, flat, pipe, plug_a, rig, sure_filter }
+import ./samples { cruise, flat, pipe, rig, rig_gear, rig_plug, sure_filter }
 import ./traps { Filter, Plug }
 import ./wear { Part }
 
 fn usual() -> Schedule { Schedule { flight: [cruise(100)], max_flights: 20 } }
-fn fitted() -> Design { Design { ..rig(), plugs: [plug_a()] } }
-fn pitted(initial_mm2: F64) -> Part { Part { ..rig().parts[0], initial_mm2 } }
 
 fn events_of(design: Design, schedule: Schedule = usual()) -> Events {
   schedule.run_trial(design, 1)
@@ -15,19 +13,18 @@ fn warning(seconds: Int, plug: Int, count: Int) -> Warning {
 }
 
 test "a trial ends with the flight in which a part fails" {
-  var machine = Machine.new(fitted(), 1)
+  var machine = Machine.new(rig(), 1)
   events = Schedule { ..usual(), flight: [cruise(100), cruise(0), cruise(200)] }.fly(edit machine)
   expect events.failure == Failure { seconds: 1000, part: 0 } and machine.seconds == 1200
 }
 
 test "the first failure is the earliest, and a tie goes to the earlier part" {
-  parts: List<Part> = [pitted(9.6), pitted(9.7), pitted(9.7)]
-  expect events_of(Design { ..rig(), parts }).failure == Failure { seconds: 30, part: 1 }
+  design = rig([rig_gear(9.6), rig_gear(9.7), rig_gear(9.7)])
+  expect events_of(design).failure == Failure { seconds: 30, part: 1 }
 }
 
 test "a part that starts out failed still gets its flight" {
-  design = Design { ..fitted(), parts: [pitted(10.0)] }
-  events = events_of(design, Schedule { ..usual(), flight: [cruise(300)] })
+  events = events_of(rig([rig_gear(10.0)]), Schedule { ..usual(), flight: [cruise(300)] })
   expect events == Events {
     failure: Failure { seconds: 0, part: 0 },
     warning: warning(237, 0, 3),
@@ -37,12 +34,12 @@ test "a part that starts out failed still gets its flight" {
 
 test "the first warning is the earliest, and a tie goes to the earlier plug" {
   // Each gear has a loop and a plug of its own, and they shed in the same seconds.
-  var design = Design { ..rig(), zones: [], passages: [], parts: [] }
+  var design = Design { ..rig(), zones: [], passages: [], parts: [], plugs: [] }
   for zone, gap_um in [1500, 1000, 1000] {
     design.zones.extend(rig().zones)
     design.passages.push(pipe(zone, zone, 1.0e6))
-    design.parts.push(Part { ..pitted(0.0), zone })
-    design.plugs.push(Plug { ..plug_a(), passage: zone, gap_um })
+    design.parts.push(Part { ..rig_gear(), zone })
+    design.plugs.push(Plug { ..rig_plug(), passage: zone, gap_um })
   }
 
   expect events_of(design, Schedule { ..usual(), flight: [cruise(400)] }).warning
@@ -51,12 +48,12 @@ test "the first warning is the earliest, and a tie goes to the earlier plug" {
 
 test "a stopped flight still gives its warning, with the catch at the stop" {
   schedule = Schedule { ..usual(), flight: [cruise(900)], flights_per_plug_cleaning: 1 }
-  expect events_of(Design { ..fitted(), max_particles: 4 }, schedule)
+  expect events_of(rig(max_particles: 4), schedule)
     == Events { warning: warning(237, 0, 4), is_stopped: true, ended_at: 393 }
 }
 
 test "a cleaning wipes every plug" {
-  design = Design { ..rig(), plugs: [Plug { ..plug_a(), capture: flat(0.0) }, plug_a()] }
+  design = Design { ..rig(), plugs: [Plug { ..rig_plug(), capture: flat(0.0) }, rig_plug()] }
   schedule = Schedule { ..usual(), flights_per_plug_cleaning: 2 }
   expect events_of(design, schedule).warning == warning(394, 1, 3)
 }
@@ -72,7 +69,7 @@ test "each service is done after just the flights that its interval divides" {
     (2, usual(), 0),
   )
 
-  var machine = Machine.new(Design { ..rig(), filters: List.filled(filters, filter) }, 1)
+  var machine = Machine.new(Design { ..rig(), plugs: [], filters: List.filled(filters, filter) }, 1)
   _ = schedule.fly(edit machine)
   expect machine.debris.whereabouts[0].drained == drained
 }
