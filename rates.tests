@@ -8,28 +8,14 @@ import ./model/curve { Point }
 import ./model/design { Design, Leg }
 import ./model/drift { Oil }
 import ./model/samples {
-  cruise, flat, idle, pipe, ring, sample_gear, sample_oil, sure_filter, sure_plug, swept_zone,
+  crowd, cruise, flat, idle, pipe, ring, sample_gear, sample_oil, shedder, sure_filter, sure_plug,
+  swept_zone, tolerance,
 }
 import ./model/traps { Filter, Plug }
-import ./model/wear { FlakeSize, Part, flake_area_mm2 }
-
-const crowd = 10_000
-
-// Four standard deviations of a share of the crowd, at most.
-const tolerance = 0.02
+import ./model/wear { Part }
 
 fn is_share(count: Int, expected: F64) -> Bool {
   (F64(count) / F64(crowd)).is_near(expected, tolerance)
-}
-
-// A gear that wears a whole crowd loose in one second of cruise.
-fn shedder(size_um: Int, zone: Int = 0) -> Part {
-  Part {
-    ..sample_gear(),
-    zone,
-    wear: flat((F64(crowd) + 0.5) * flake_area_mm2(size_um) * 1.0e4),
-    flakes: [FlakeSize { size_um, share: 1.0 }],
-  }
 }
 
 // A gear that never wears. It comes first in a design, where it would be mistaken for the source.
@@ -79,7 +65,11 @@ test "flakes settle by their size, their source's density and the leg's oil temp
     (200, 1000.0, 80.0, 0.0),
   )
 
-  design = Design { ..ring(), parts: [bystander(), Part { ..shedder(size_um, 1), density_kg_m3 }] }
+  design = Design {
+    ..ring(),
+    parts: [bystander(), Part { ..shedder(size_um, crowd, zone: 1), density_kg_m3 }],
+  }
+
   gearbox = after_burst(design, [Leg { ..idle(10), pump: 0.0, oil_celsius }])
   expect gearbox.particles().size == crowd and is_share(crowd_of(gearbox).settled, settled)
 }
@@ -88,7 +78,12 @@ test "flakes sink faster in lighter oil" {
   // At half the density the oil has half the drag, and a flake weighs more in it.
   (density_kg_m3, settled) = each((7800.0, 0.894), (1000.0, 0.143))
   oil = Oil { ..sample_oil(), density_kg_m3: 500.0 }
-  design = Design { ..ring(), oil, parts: [bystander(), Part { ..shedder(200, 1), density_kg_m3 }] }
+  design = Design {
+    ..ring(),
+    oil,
+    parts: [bystander(), Part { ..shedder(200, crowd, zone: 1), density_kg_m3 }],
+  }
+
   expect is_share(crowd_of(after_burst(design, [Leg { ..idle(10), pump: 0.0 }])).settled, settled)
 }
 
@@ -99,7 +94,7 @@ test "a larger zone holds its flakes longer" {
   design = Design {
     ..ring(),
     zones: [swept_zone(), sump, swept_zone()],
-    parts: [bystander(), shedder(200, 1)],
+    parts: [bystander(), shedder(200, crowd, zone: 1)],
     filters: [sure_filter(1)],
   }
 
@@ -113,7 +108,7 @@ test "the flow and the floor of a zone share its flakes, by the leg's pump deliv
   design = Design {
     ..ring(),
     zones: [swept_zone(), Zone { ..ring().zones[1], lift: flat(0.0) }, swept_zone()],
-    parts: [bystander(), shedder(200, 1)],
+    parts: [bystander(), shedder(200, crowd, zone: 1)],
     filters: [sure_filter(1)],
   }
 
@@ -127,7 +122,7 @@ test "sludge lifts by its size, on its own zone's curve" {
     ..ring(),
     zones: [swept_zone(), Zone { ..ring().zones[1], lift: rising }],
     passages: [pipe(1, 1, 60.0)],
-    parts: [bystander(), shedder(size_um, 1)],
+    parts: [bystander(), shedder(size_um, crowd, zone: 1)],
   }
 
   var gearbox = after_burst(design, [Leg { ..idle(1000), pump: 0.0 }])
@@ -141,7 +136,7 @@ test "each plug and each filter catches by the size, on its own curve" {
   (size_um, chance) = each((100, 0.25), (300, 0.75))
   design = Design {
     ..ring(),
-    parts: [Part { ..bystander(), is_magnetic: false }, shedder(size_um)],
+    parts: [Part { ..bystander(), is_magnetic: false }, shedder(size_um, crowd)],
     plugs: [Plug { ..sure_plug(0), capture: flat(0.2) }, Plug { ..sure_plug(0), capture: rising }],
     filters: [
       Filter { ..sure_filter(0), capture: flat(0.1) },
@@ -164,7 +159,12 @@ test "a part is dented by the size of the flake, on its own curve and by its own
   design = Design {
     ..ring(),
     zones: [swept_zone(), swept_zone(), swept_zone()],
-    parts: [bystander(), shedder(size_um), dented, Part { ..dented, dent_chance: flat(1.0) }],
+    parts: [
+      bystander(),
+      shedder(size_um, crowd),
+      dented,
+      Part { ..dented, dent_chance: flat(1.0) },
+    ],
     filters: [sure_filter(1)],
   }
 

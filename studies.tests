@@ -1,18 +1,13 @@
 // Runs whole studies, through the call that C has.
 
 import ./flakes { run_study }
-import ./model/counts { Tally }
 import ./model/design { Design }
 import ./model/problem { Problem, StudyProblem }
-import ./model/samples { cruise, flat, parked, rig, rig_plug, rig_study }
+import ./model/samples { cruise, flat, parked, rig, rig_plug, rig_study, rig_warning }
 import ./model/study { Layout, Pit, Study }
 import ./model/summary { Notices, Summary }
 import ./model/traps { Plug }
 import ./model/trial { Failure, Outcome, Schedule, Trial, Warning }
-
-fn warning(seconds: Int, plug: Int = 0, flakes: Int = 3) -> Warning {
-  Warning { seconds, plug, caught: [Tally { size_um: 1000, source: 0, count: flakes }] }
-}
 
 fn usual_trial() -> Trial {
   Trial {
@@ -21,7 +16,7 @@ fn usual_trial() -> Trial {
     seed: 7,
     outcome: :timely,
     failure: Failure { seconds: 1000, part: 0 },
-    warning: warning(237),
+    warning: rig_warning(237),
     notice_seconds: 763,
     ended_at: 1000,
   }
@@ -59,13 +54,14 @@ test "a warning at or after the failure is no notice" {
   expect trials.map(
     trial => (trial.pit, trial.failure?.seconds, trial.outcome, trial.notice_seconds)
   ) == [(0, 238, :late, 1), (1, 237, :missed, 0), (2, 230, :missed, 0), (3, 150, :missed, 0)]
-  expect trials.map(trial => trial.warning) == [warning(237), warning(237), warning(237), none]
+  expect trials.map(trial => trial.warning)
+    == [rig_warning(237), rig_warning(237), rig_warning(237), none]
 }
 
 test "cleaning a plug delays its warning, and leaves the record's catch alone" {
   (flights_per_plug_cleaning, trial) = each(
     (3, usual_trial()),
-    (2, Trial { ..usual_trial(), warning: warning(394), notice_seconds: 606 }),
+    (2, Trial { ..usual_trial(), warning: rig_warning(394), notice_seconds: 606 }),
     (1, Trial { ..usual_trial(), outcome: :missed, warning: none, notice_seconds: 0 }),
   )
 
@@ -76,7 +72,7 @@ test "cleaning a plug delays its warning, and leaves the record's catch alone" {
 test "a trial that runs out of flights has no notice" {
   (max_flights, trial) = each(
     (2, unfailed(:quiet, none, 200)),
-    (9, unfailed(:warned_only, warning(237), 900)),
+    (9, unfailed(:warned_only, rig_warning(237), 900)),
     (10, usual_trial()),
   )
   findings =
@@ -86,7 +82,8 @@ test "a trial that runs out of flights has no notice" {
 }
 
 test "the particle limit stops a trial, and not the study" {
-  (max_particles, trial) = each((5, unfailed(:cut_short, warning(237), 472)), (12, usual_trial()))
+  (max_particles, trial) =
+    each((5, unfailed(:cut_short, rig_warning(237), 472)), (12, usual_trial()))
   study = Study { ..rig_study(), design: rig(max_particles: max_particles), seed_count: 3 }
   expect run_study(study).trials == [u64(7), 8, 9].map(seed => Trial { ..trial, seed })
 }
@@ -101,7 +98,7 @@ test "layouts are ranked by the notice that's needed" {
 
   findings = run_study(Study { ..rig_study(), layouts })
   expect findings.trials.map(trial => trial.warning)
-    == [warning(237, plug: 1), warning(237), none, warning(80, flakes: 1)]
+    == [rig_warning(237, plug: 1), rig_warning(237), none, rig_warning(80, flakes: 1)]
   expect findings.trials[2].outcome == :missed and findings.ranking == [1, 3, 0, 2]
   expect run_study(Study { ..rig_study(), layouts, needed_notice_seconds: 800 }).ranking
     == [3, 1, 0, 2]
@@ -184,6 +181,6 @@ test "time on the ground counts as notice" {
 test "the end of the clock cuts a trial short" {
   schedule = Schedule { ..rig_study().schedule, flight: [cruise(300), parked(Int.max_value())] }
   findings = run_study(Study { ..rig_study(), schedule })
-  expect findings.trials == [unfailed(:cut_short, warning(237), Int.max_value())]
+  expect findings.trials == [unfailed(:cut_short, rig_warning(237), Int.max_value())]
   expect findings.summaries[0].warned_in_time == 1
 }

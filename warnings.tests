@@ -4,20 +4,9 @@ import ./flakes { Gearbox }
 import ./model/counts { Tally }
 import ./model/design { Design }
 import ./model/report { PlugReport }
-import ./model/samples {
-  flat, idle, pipe, rig_plug, ring, sample_gear, starved, sure_filter, swept_zone,
-}
+import ./model/samples { idle, pipe, rig_plug, ring, shedder, starved, sure_filter, swept_zone }
 import ./model/traps { Plug }
-import ./model/wear { FlakeSize, Part, flake_area_mm2 }
-
-// A part that sheds just these flakes in one second under load, with half a flake to spare.
-fn shedder(size_um: Int, count: Int = 1) -> Part {
-  Part {
-    ..sample_gear(),
-    wear: flat((F64(count) + 0.5) * flake_area_mm2(size_um) * 1.0e4),
-    flakes: [FlakeSize { size_um, share: 1.0 }],
-  }
-}
+import ./model/wear { Part }
 
 // Each part has a zone of its own, whose oil is still. Passage 0 goes from zone 0 to zone 1, and
 // each part then has a jet from zone 1 and a drain to zone 0.

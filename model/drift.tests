@@ -1,17 +1,12 @@
 import random
 import ./circuit { Zone }
-import ./samples { pipe, sample_oil, swept_zone }
+import ./samples { crowd, pipe, sample_oil, swept_zone, tolerance }
 
 // A liter that's 10 cm deep, and at full pump is turned over every 10 seconds.
 fn tank(pump: F64, celsius: F64 = 80.0) -> List<Current> {
   circuit = Circuit.new([Zone { ..swept_zone(), floor_cm2: 100.0 }], [pipe(0, 0, 6.0)])
   currents(circuit, sample_oil(), pump, celsius)
 }
-
-const crowd = 10_000
-
-// Four standard deviations of a share of the crowd, at most.
-const tolerance = 0.02
 
 fn share_moved(take drift: Drift, in_zones: [Current], seconds: Int) -> F64 {
   var moved = 0

@@ -1,13 +1,14 @@
 // Simple pieces of a gearbox, for the tests to vary.
 
 import ./circuit { Passage, Zone }
+import ./counts { Tally }
 import ./curve { Point }
 import ./design { Design, Leg }
 import ./drift { Oil }
 import ./study { Layout, Pit, Study }
 import ./traps { Filter, Plug }
-import ./trial { Schedule }
-import ./wear { FlakeSize, Part }
+import ./trial { Schedule, Warning }
+import ./wear { FlakeSize, Part, flake_area_mm2 }
 
 pub fn flat(y: F64) -> List<Point> { [Point { x: 0.0, y }] }
 
@@ -28,6 +29,23 @@ pub fn sample_gear() -> Part {
     dent_factor: 2.0,
   }
 }
+
+// A gear that wears just this many flakes loose in one second of cruise, with half a flake to
+// spare.
+pub fn shedder(size_um: Int, count: Int = 1, zone: Int = 0) -> Part {
+  Part {
+    ..sample_gear(),
+    zone,
+    wear: flat((F64(count) + 0.5) * flake_area_mm2(size_um) * 1.0e4),
+    flakes: [FlakeSize { size_um, share: 1.0 }],
+  }
+}
+
+// Enough flakes to measure a chance by.
+pub const crowd = 10_000
+
+// Four standard deviations of a share of the crowd, at most.
+pub const tolerance = 0.02
 
 // One liter, in which nothing settles.
 pub fn swept_zone() -> Zone { Zone { volume_l: 1.0, floor_cm2: 0.0, lift: flat(0.0) } }
@@ -105,6 +123,11 @@ pub fn rig(parts: [Part] = [rig_gear()], max_particles: Int = 1000) -> Design {
 // It never wears, and each of the rig's flakes that enters its zone adds 0.392699 mm² of damage.
 pub fn rig_neighbor(failure_mm2: F64) -> Part {
   Part { ..rig_gear(), wear: flat(0.0), failure_mm2, dent_chance: flat(1.0), dent_factor: 0.5 }
+}
+
+// A warning whose catch is this many of the first part's flakes, on the rig.
+pub fn rig_warning(seconds: Int, plug: Int = 0, flakes: Int = 3) -> Warning {
+  Warning { seconds, plug, caught: [Tally { size_um: 1000, source: 0, count: flakes }] }
 }
 
 // One trial of the rig with its plug, which warns at 237 s and is timely.

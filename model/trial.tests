@@ -1,4 +1,4 @@
-import ./samples { cruise, flat, pipe, rig, rig_gear, rig_plug, sure_filter }
+import ./samples { cruise, flat, pipe, rig, rig_gear, rig_plug, rig_warning, sure_filter }
 import ./traps { Filter, Plug }
 import ./wear { Part }
 
@@ -6,10 +6,6 @@ fn usual() -> Schedule { Schedule { flight: [cruise(100)], max_flights: 20 } }
 
 fn events_of(design: Design, schedule: Schedule = usual()) -> Events {
   schedule.run_trial(design, 1)
-}
-
-fn warning(seconds: Int, plug: Int, count: Int) -> Warning {
-  Warning { seconds, plug, caught: [Tally { size_um: 1000, source: 0, count }] }
 }
 
 test "a trial ends with the flight in which a part fails" {
@@ -25,11 +21,8 @@ test "the first failure is the earliest, and a tie goes to the earlier part" {
 
 test "a part that starts out failed still gets its flight" {
   events = events_of(rig([rig_gear(10.0)]), Schedule { ..usual(), flight: [cruise(300)] })
-  expect events == Events {
-    failure: Failure { seconds: 0, part: 0 },
-    warning: warning(237, 0, 3),
-    ended_at: 300,
-  }
+  expect events
+    == Events { failure: Failure { seconds: 0, part: 0 }, warning: rig_warning(237), ended_at: 300 }
 }
 
 test "the first warning is the earliest, and a tie goes to the earlier plug" {
@@ -49,13 +42,13 @@ test "the first warning is the earliest, and a tie goes to the earlier plug" {
 test "a stopped flight still gives its warning, with the catch at the stop" {
   schedule = Schedule { ..usual(), flight: [cruise(900)], flights_per_plug_cleaning: 1 }
   expect events_of(rig(max_particles: 4), schedule)
-    == Events { warning: warning(237, 0, 4), is_stopped: true, ended_at: 393 }
+    == Events { warning: rig_warning(237, flakes: 4), is_stopped: true, ended_at: 393 }
 }
 
 test "a cleaning wipes every plug" {
   design = Design { ..rig(), plugs: [Plug { ..rig_plug(), capture: flat(0.0) }, rig_plug()] }
   schedule = Schedule { ..usual(), flights_per_plug_cleaning: 2 }
-  expect events_of(design, schedule).warning == warning(394, 1, 3)
+  expect events_of(design, schedule).warning == rig_warning(394, plug: 1)
 }
 
 test "each service is done after just the flights that its interval divides" {
@@ -77,7 +70,7 @@ test "each service is done after just the flights that its interval divides" {
 fn judged(failed_at: Int?, warned_at: Int?, is_stopped: Bool) -> (Outcome, Int?) {
   events = Events {
     failure: failed_at.map(seconds => Failure { seconds, part: 0 }),
-    warning: warned_at.map(seconds => warning(seconds, 0, 1)),
+    warning: warned_at.map(seconds => rig_warning(seconds, flakes: 1)),
     is_stopped,
   }
 
