@@ -1,6 +1,6 @@
+import ./helpers { count_in, flown }
 import ./model/counts { Tally, Whereabouts }
 import ./model/curve { Point }
-import ./model/debris { State }
 import ./model/drift { Oil }
 import ./model/problem { Fault }
 import ./model/report { FilterReport, PlugReport }
@@ -9,16 +9,6 @@ import ./model/samples {
 }
 import ./model/traps { Filter, Plug }
 import ./model/wear { FlakeSize, Part }
-
-fn flown(design: Design, legs: [Leg], seed: u64 = 1) -> Gearbox {
-  var gearbox = Gearbox.new(design, seed)
-  gearbox.fly(legs)
-  gearbox
-}
-
-fn Gearbox.count(self, state: State) -> Int {
-  @particles().count(particle => particle.state == state)
-}
 
 test "flakes spread around the ring, and most end up in the sump's sludge" {
   gearbox = flown(ring(), [cruise(3000), idle(600)])
@@ -57,37 +47,23 @@ test "after an oil change the damage remains, and the sludge dirties the new oil
   expect gearbox.report().parts[0].damage_mm2 == damage_mm2
 }
 
-test "a plug warns in the very second that its catch can bridge its gap" {
-  (gap_um, reach_percent, needed) = each((1000, 100, 5), (1001, 100, 6), (1000, 50, 10), (1, 1, 1))
-  plug = Plug { ..sure_plug(0), gap_um, reach_percent }
-  var gearbox = Gearbox.new(Design { ..ring(), plugs: [plug] }, 1)
-  while gearbox.count(:caught(:plug(0))) < needed {
-    expect gearbox.report().plugs[0].warning_times.is_empty()
-    gearbox.fly([cruise(1)])
-  }
-
-  bridged_at = gearbox.report().seconds
-  gearbox.fly([cruise(100)])
-  expect gearbox.report().plugs[0].warning_times == [bridged_at]
-}
-
 test "a filter hides damage from a plug behind it, but not from one in its own passage" {
   (passage, on_plug) = each((0, 190), (1, 190), (2, 0))
   design = Design { ..ring(), plugs: [sure_plug(passage)], filters: [sure_filter(1)] }
   gearbox = flown(design, [cruise(600), idle(9000)])
-  expect gearbox.count(:caught(:plug(0))) == on_plug
-  expect gearbox.count(:caught(:filter(0))) == 190 - on_plug
+  expect count_in(gearbox, :caught(:plug(0))) == on_plug
+  expect count_in(gearbox, :caught(:filter(0))) == 190 - on_plug
 }
 
 test "bronze passes the plug and hides in the filter" {
   bronze = Part { ..sample_gear(), is_magnetic: false }
   design = Design { ..ring(), parts: [bronze], plugs: [sure_plug(0)], filters: [sure_filter(0)] }
-  expect flown(design, [cruise(600), idle(600)]).count(:caught(:filter(0))) == 190
+  expect count_in(flown(design, [cruise(600), idle(600)]), :caught(:filter(0))) == 190
 }
 
 test "a plug in a dry passage catches nothing" {
   design = Design { ..ring(), passages: ring().passages + [pipe(0, 1, 0.0)], plugs: [sure_plug(3)] }
-  expect flown(design, [cruise(600)]).count(:caught(:plug(0))) == 0
+  expect count_in(flown(design, [cruise(600)]), :caught(:plug(0))) == 0
 }
 
 test "a plug catches each size by its capture curve" {
@@ -97,7 +73,7 @@ test "a plug catches each size by its capture curve" {
   design = Design { ..ring(), parts: [part], plugs: [plug], filters: [sure_filter(0)] }
   gearbox = flown(design, [cruise(32_000), idle(600)])
 
-  share = F64(gearbox.count(:caught(:plug(0)))) / F64(gearbox.particles().size)
+  share = F64(count_in(gearbox, :caught(:plug(0)))) / F64(gearbox.particles().size)
   expect share.is_near(F64(size_um) / 400.0, 0.02)
 }
 
@@ -117,7 +93,8 @@ test "a full filter is bypassed" {
 test "what a full filter lets by is caught by the next one in its passage" {
   filters: List<Filter> = [Filter { ..sure_filter(0), capacity_mm2: 0.3 }, sure_filter(0)]
   gearbox = flown(Design { ..ring(), filters }, [cruise(600), idle(600)])
-  expect gearbox.count(:caught(:filter(0))) == 10 and gearbox.count(:caught(:filter(1))) == 180
+  expect count_in(gearbox, :caught(:filter(0))) == 10
+    and count_in(gearbox, :caught(:filter(1))) == 180
 }
 
 test "the largest filter takes one of the largest flakes, and is then full" {
@@ -128,67 +105,6 @@ test "the largest filter takes one of the largest flakes, and is then full" {
   results = flown(Design { ..ring(), parts: [part], filters: [filter] }, legs).report()
   expect results.filters[0].caught == [Tally { size_um: 1_000_000_000, source: 0, count: 1 }]
   expect results.filters[0].load_mm2.is_near(7.853982e11, 1.0e5)
-}
-
-// The ring, with a second part that doesn't wear until it has been dented. Each of the first part's
-// flakes passes it once, on the way to the filter.
-fn ring_with_sound_part(zone: Int) -> Design {
-  wear: List<Point> = [Point { x: 1.0, y: 0.0 }, Point { x: 2.0, y: 100.0 }]
-  Design {
-    ..ring(),
-    parts: [sample_gear(), Part { ..sample_gear(), zone, wear }],
-    filters: [sure_filter(2)],
-  }
-}
-
-test "dents start a sound part wearing, unless the filter is in front of it" {
-  exposed = flown(ring_with_sound_part(2), [cruise(3000)])
-  expect exposed.report().parts[1].dents > 0
-    and exposed.particles().any(particle => particle.source == 1)
-
-  sheltered = flown(Design { ..ring_with_sound_part(2), filters: [sure_filter(1)] }, [cruise(3000)])
-  expect sheltered.report().parts[1].damage_mm2 == 0.0
-}
-
-test "a part is dented only while it's turning under load" {
-  (torque, speed, dents) = each((0.01, 1.0, 9), (0.0, 1.0, 0), (1.0, 0.0, 0))
-  gearbox = flown(ring_with_sound_part(2), [starved(30), Leg { ..cruise(9000), torque, speed }])
-  expect gearbox.report().parts[1].dents == dents
-  expect gearbox.report().parts[1].damage_mm2.is_near(F64(dents) * 2.0 * 0.031416, 1.0e-4)
-}
-
-test "a flake of any metal dents a part once on its way in, however often it settles there" {
-  is_magnetic = each(true, false)
-  design = ring_with_sound_part(1)
-  parts: List<Part> = [
-    Part { ..design.parts[0], is_magnetic },
-    Part { ..design.parts[1], wear: flat(0.0) },
-  ]
-
-  legs = [starved(600), Leg { ..cruise(9000), torque: 1.0e-3 }]
-  results = flown(Design { ..design, parts }, legs).report()
-  expect results.parts[0].shed == Whereabouts { in_filters: 190 } and results.parts[1].dents == 190
-}
-
-test "a part that has failed goes on shedding" {
-  part = Part { ..sample_gear(), failure_mm2: 0.095 }
-  gearbox = flown(Design { ..ring(), parts: [part] }, [starved(600)])
-  expect gearbox.report().parts[0].failed_at == 10 and gearbox.particles().size == 190
-}
-
-test "a part isn't dented by its own flakes" {
-  expect flown(ring(), [cruise(600)]).report().parts[0].dents == 0
-}
-
-test "whichever part sheds, its flakes dent its neighbor and not itself" {
-  source = each(0, 1)
-  parts = List.filled_by(2, at => Part {
-    ..sample_gear(),
-    wear: flat(if at == source { 100.0 } else { 0.0 }),
-  })
-
-  results = flown(Design { ..ring(), parts }, [cruise(600)]).report()
-  expect results.parts[source].dents == 0 and results.parts[1 - source].dents > 0
 }
 
 test "a warning outlasts an oil change, ends when the plug is cleaned, and comes back" {
@@ -220,7 +136,7 @@ test "a blocked jet strands a part's flakes until it's cleared" {
   var gearbox = Gearbox.new(design, 1)
   gearbox.set_flows([0.0, 6.0, 0.0, 6.0])
   gearbox.fly([cruise(600)])
-  expect gearbox.count(:suspended(0)) == 190 and not gearbox.report().plugs[0].is_warning
+  expect count_in(gearbox, :suspended(0)) == 190 and not gearbox.report().plugs[0].is_warning
 
   gearbox.set_flows([6.0, 6.0, 6.0, 0.0])
   gearbox.fly([idle(9000)])

@@ -2,6 +2,7 @@
 // hand. So these tests hold whatever the draws are.
 
 import ./flakes { Gearbox }
+import ./helpers { flown }
 import ./model/circuit { Zone }
 import ./model/counts { Whereabouts }
 import ./model/curve { Point }
@@ -24,11 +25,7 @@ fn bystander() -> Part {
 }
 
 // The crowd enters the oil in the first second of the legs.
-fn after_burst(design: Design, legs: [Leg]) -> Gearbox {
-  var gearbox = Gearbox.new(design, 1)
-  gearbox.fly([cruise(1)] + legs)
-  gearbox
-}
+fn after_burst(design: Design, legs: [Leg]) -> Gearbox { flown(design, [cruise(1)] + legs) }
 
 fn crowd_of(gearbox: Gearbox) -> Whereabouts { gearbox.report().parts[1].shed }
 

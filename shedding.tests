@@ -2,9 +2,10 @@
 
 import math { pi }
 import ./flakes { Gearbox }
+import ./helpers { flown }
 import ./model/debris { Particle }
 import ./model/design { Design, Leg }
-import ./model/samples { cruise, flat, rig, rig_gear }
+import ./model/samples { cruise, flat, rig, rig_gear, ring, sample_gear, starved }
 import ./model/wear { FlakeSize, Part }
 
 // The rig with a pit of 1 mm², so that its gear fails at 900 s at the usual rate.
@@ -42,6 +43,12 @@ test "the demo's sizes add up to all that has worn, and each has its share" {
     shed_mm2 = area_mm2(gearbox.particles().filter(particle => particle.size_um == size_um))
     expect shed_mm2.is_near(share * 100.0, share * 10.0)
   }
+}
+
+test "a part that has failed goes on shedding" {
+  part = Part { ..sample_gear(), failure_mm2: 0.095 }
+  gearbox = flown(Design { ..ring(), parts: [part] }, [starved(600)])
+  expect gearbox.report().parts[0].failed_at == 10 and gearbox.particles().size == 190
 }
 
 // Few sizes and many rows, so that sizes often repeat. The shares are whole, so they add exactly.

@@ -1,12 +1,29 @@
-// Sends chosen flakes to a plug in a chosen order, to see just which catches make it warn.
+// Which catches make a plug warn, and when. Most of these send it chosen flakes in a chosen order.
 
 import ./flakes { Gearbox }
+import ./helpers { count_in, flown }
 import ./model/counts { Tally }
 import ./model/design { Design }
 import ./model/report { PlugReport }
-import ./model/samples { idle, pipe, rig_plug, ring, shedder, starved, sure_filter, swept_zone }
+import ./model/samples {
+  cruise, idle, pipe, rig_plug, ring, shedder, starved, sure_filter, sure_plug, swept_zone,
+}
 import ./model/traps { Plug }
 import ./model/wear { Part }
+
+test "a plug warns in the very second that its catch can bridge its gap" {
+  (gap_um, reach_percent, needed) = each((1000, 100, 5), (1001, 100, 6), (1000, 50, 10), (1, 1, 1))
+  plug = Plug { ..sure_plug(0), gap_um, reach_percent }
+  var gearbox = Gearbox.new(Design { ..ring(), plugs: [plug] }, 1)
+  while count_in(gearbox, :caught(:plug(0))) < needed {
+    expect gearbox.report().plugs[0].warning_times.is_empty()
+    gearbox.fly([cruise(1)])
+  }
+
+  bridged_at = gearbox.report().seconds
+  gearbox.fly([cruise(100)])
+  expect gearbox.report().plugs[0].warning_times == [bridged_at]
+}
 
 // Each part has a zone of its own, whose oil is still. Passage 0 goes from zone 0 to zone 1, and
 // each part then has a jet from zone 1 and a drain to zone 0.
@@ -30,11 +47,7 @@ fn bench(plugs: [Plug], parts: [Part]) -> Design {
 }
 
 // Every part has shed its flakes, and none of them has moved.
-fn loaded(design: Design) -> Gearbox {
-  var gearbox = Gearbox.new(design, 1)
-  gearbox.fly([starved(1), idle(1)])
-  gearbox
-}
+fn loaded(design: Design) -> Gearbox { flown(design, [starved(1), idle(1)]) }
 
 // Runs oil past one part until all its flakes are caught, and returns the second of the last catch.
 fn Gearbox.flush(edit self, part: Int) -> Int {
