@@ -45,6 +45,19 @@ test "the demo's sizes add up to all that has worn, and each has its share" {
   }
 }
 
+test "a pit and the services leave a part's place in its order of sizes alone" (seed: u64) {
+  var gearbox = rig_shedding([row(100, 1.0), row(200, 4.0)], seed: seed)
+  gearbox.fly([cruise(10)])
+  expect gearbox.particles().size == 5
+
+  gearbox.start_pit(0, 5.0)
+  gearbox.change_oil()
+  gearbox.clean_plug(0)
+  gearbox.fly([cruise(11)])
+  expect gearbox.particles().map(particle => particle.size_um)
+    == [200, 100, 200, 100, 100, 200, 100, 200, 200, 100]
+}
+
 test "a part that has failed goes on shedding" {
   part = Part { ..sample_gear(), failure_mm2: 0.095 }
   gearbox = flown(Design { ..ring(), parts: [part] }, [starved(600)])

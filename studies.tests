@@ -1,13 +1,18 @@
 // Runs whole studies, through the call that C has.
 
 import ./flakes { run_study }
+import ./helpers { flown }
 import ./model/design { Design }
 import ./model/problem { Problem, StudyProblem }
-import ./model/samples { cruise, flat, parked, rig, rig_plug, rig_study, rig_warning }
+import ./model/samples {
+  cruise, flat, parked, pipe, rig, rig_gear, rig_neighbor, rig_plug, rig_study, rig_warning,
+  swept_zone,
+}
 import ./model/study { Layout, Pit, Study }
 import ./model/summary { Notices, Summary }
 import ./model/traps { Plug }
 import ./model/trial { Failure, Outcome, Schedule, Trial, Warning }
+import ./model/wear { Part }
 
 fn usual_trial() -> Trial {
   Trial {
@@ -170,6 +175,66 @@ test "a trial with a failure is never warned in time, even if its flight ends lo
   late = run_study(Study { ..study, schedule, needed_notice_seconds: 850 })
   expect late.trials.all(trial => trial.ended_at == 2000)
   expect late.summaries.all(summary => summary.timely == 0 and summary.warned_in_time == 0)
+}
+
+// The short study, with just the rig's own plug.
+fn one_plug_study(needed_notice_seconds: Int, max_flights: Int) -> Study {
+  Study { ..short_study(needed_notice_seconds, max_flights), layouts: rig_study().layouts }
+}
+
+test "a timely trial and one that's warned in time count alike in the ranking, even in a tie" {
+  // A plug in passage 0 shelters the neighbor, and one in passage 1 lets it be dented first.
+  design = Design {
+    ..rig([rig_gear(1.0), Part { ..rig_neighbor(1.9), zone: 1 }]),
+    zones: [swept_zone(), swept_zone()],
+    passages: [pipe(0, 1, 1.0e6), pipe(1, 0, 1.0e6)],
+  }
+
+  passages = each([0, 1], [1, 0])
+  layouts = passages.map(passage => Layout { plugs: [Plug { ..rig_plug(), passage }] })
+  findings = run_study(Study { ..short_study(100, 8), design, layouts })
+  for trial in findings.trials {
+    if passages[trial.layout] == 0 {
+      expect trial.warning?.seconds == 237 and trial.failure is none and trial.ended_at == 800
+    } else {
+      expect trial.warning?.seconds == 238 and trial.failure == Failure { seconds: 394, part: 1 }
+    }
+  }
+
+  expect findings.summaries.map(summary => (summary.warned_in_time, summary.timely))
+    == passages.map(passage => if passage == 0 { (3, 0) } else { (0, 3) })
+  expect findings.ranking == [0, 1]
+}
+
+test "a flake that both fails a part and bridges the plug gives no notice" {
+  design = rig([rig_gear(1.0), rig_neighbor(1.0)])
+  findings = run_study(Study { ..one_plug_study(1, 8), design })
+  missed = Trial {
+    ..usual_trial(),
+    outcome: :missed,
+    failure: Failure { seconds: 237, part: 1 },
+    notice_seconds: 0,
+    ended_at: 300,
+  }
+
+  expect findings.trials == [u64(7), 8, 9].map(seed => Trial { ..missed, seed })
+  expect findings.summaries[0].warned_in_time == 0
+}
+
+test "a warning that was wiped off before the trial ended still counts" {
+  (needed, warned_in_time) = each((163, 3), (164, 0))
+  var study = one_plug_study(needed, 4)
+  study.schedule.flights_per_plug_cleaning = 3
+  findings = run_study(study)
+  warned = unfailed(:warned_only, rig_warning(237), 400)
+  expect findings.trials == [u64(7), 8, 9].map(seed => Trial { ..warned, seed })
+  expect findings.summaries[0].warned_in_time == warned_in_time
+
+  // A record doesn't show that the warning had ended, but the same flights by hand do.
+  var gearbox = flown(rig([rig_gear(1.0)]), [cruise(300)])
+  gearbox.clean_plug(0)
+  gearbox.fly([cruise(100)])
+  expect not gearbox.report().plugs[0].is_warning
 }
 
 test "time on the ground counts as notice" {
