@@ -5,7 +5,6 @@ import ./model/circuit { has_new_flows }
 import ./model/counts { is_tally, is_whereabouts }
 import ./model/debris {
   Particle, catch_um, catch_um2, drains_catch, drains_oil, holds_flake, keeps_particles,
-  stays_within,
 }
 import ./model/design { Design, Leg }
 import ./model/machine { Machine, changes_only_part, keeps_waits, stands_still }
@@ -38,13 +37,6 @@ export fn Gearbox.fly(edit self, legs: [Leg]) fails Problem {
 
   // **No repair.**
   claim keeps_damage(old @machine.surfaces, @machine.surfaces)
-
-  // **Only with the flow.** No particle gets out of a group of zones that no oil flows out of.
-  claim every group: List<Int> {
-    if every leg in legs { (old @machine.circuit).is_sealed(group, leg.pump) } {
-      stays_within(old @particles(), @particles(), group)
-    }
-  }
 
   // **Only with the flow.** Every particle, even one that this call sheds, got where it is along
   // flowing passages, one at most for each second of pumping. None is drained, or let go once

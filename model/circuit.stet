@@ -42,15 +42,6 @@ pub spec fn is_outlet(passages: [Passage], at: Int, zone: Int) -> Bool {
   0 <= at < passages.size and passages[at].from == zone and passages[at].flow_l_min > 0.0
 }
 
-// Whether no oil flows out of a group of zones.
-pub spec fn Circuit.is_sealed(self, group: [Int], pump: F64) -> Bool {
-  every passage in @passages {
-    if group.has(passage.from) and not group.has(passage.to) {
-      passage.flow_l_min == 0.0 or pump == 0.0
-    }
-  }
-}
-
 pub fn Circuit.new(zones: [Zone], passages: [Passage]) -> Circuit {
   claim if succeeds { identical(result.passages, passages) }
 

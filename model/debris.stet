@@ -48,17 +48,6 @@ pub spec fn changes_only(before: [Particle], after: [Particle], id: Int) -> Bool
   after.size == before.size and every other, was in before { other == id or after[other] == was }
 }
 
-// A particle is in a zone outside the group only if it already was.
-pub spec fn stays_within(before: [Particle], after: [Particle], group: [Int]) -> Bool {
-  before.size <= after.size and every id, was in before {
-    if is_outside(after[id], group) { is_outside(was, group) }
-  }
-}
-
-spec fn is_outside(particle: Particle, group: [Int]) -> Bool {
-  particle.state is :suspended(zone) | :settled(zone) and not group.has(zone)
-}
-
 // The sum of the sizes of the particles on a plug.
 pub spec fn catch_um(particles: [Particle], plug: Int) -> Int {
   particles.sum(particle => if particle.state is :caught(:plug(at)) and at == plug {

@@ -5,7 +5,7 @@ import ./circuit { Circuit, is_outlet }
 import ./curve { is_amount, value_at }
 import ./debris {
   Debris, Holder, Particle, catch_um, catch_um2, changes_only, holds_flake, keeps_particles,
-  shed_um2, stays_within,
+  shed_um2,
 }
 import ./design { Design, Leg }
 import ./drift { Current, Drift, Oil, adds_wait, currents, keeps_sludge }
@@ -143,17 +143,6 @@ pub fn Machine.start_pit(edit self, part: Int, area_mm2: F64) {
   @surfaces[part].raise_damage_to(area_mm2, @seconds)
 }
 
-pub spec fn follows_flow(
-  before: [Particle],
-  after: [Particle],
-  circuit: Circuit,
-  pump: F64,
-) -> Bool {
-  every group: List<Int> {
-    if circuit.is_sealed(group, pump) { stays_within(before, after, group) }
-  }
-}
-
 // Whether it has no room for another particle, or for another second.
 pub spec fn Machine.is_at_limit(self) -> Bool {
   @debris.particles.size >= @max_particles or @seconds == Int.max_value()
@@ -164,7 +153,6 @@ pub spec fn Machine.is_at_limit(self) -> Bool {
 const seconds_per_look = 64
 
 pub fn Machine.fly_leg(edit self, leg: Leg) {
-  claim follows_flow(old @debris.particles, @debris.particles, @circuit, leg.pump)
   claim went_with_flow(old self, @debris.particles, most_passages(leg.seconds, leg.pump))
   claim records_times(old self, self, old @seconds + 1, @seconds)
   claim old @seconds <= @seconds
@@ -207,7 +195,6 @@ fn Machine.advance_clock(edit self, seconds: Int) {
 }
 
 inline fn Machine.fly_second(edit self, leg: Leg, zone_currents: [Current], duties: [F64]) {
-  claim follows_flow(old @debris.particles, @debris.particles, @circuit, leg.pump)
   claim went_with_flow(old self, @debris.particles, most_passages(1, leg.pump))
   claim records_times(old self, self, old @seconds + 1, @seconds)
   claim @seconds == old @seconds + if succeeds { 1 } else { 0 }
@@ -229,7 +216,6 @@ inline fn Machine.fly_second(edit self, leg: Leg, zone_currents: [Current], duti
 }
 
 inline fn Machine.move_due_particles(edit self, leg: Leg, zone_currents: [Current]) {
-  claim follows_flow(old @debris.particles, @debris.particles, @circuit, leg.pump)
   claim records_times(old self, self, @seconds, @seconds)
 
   // **Only with the flow.** In one second, each particle goes along one flowing passage at most.
@@ -280,7 +266,6 @@ fn Machine.shed_loose_flakes(edit self) {
 fn Machine.move(edit self, id: Size, leg: Leg, zone_currents: [Current]) {
   proved require id < @debris.particles.size and @drift.waits(id) == 0
 
-  claim follows_flow(old @debris.particles, @debris.particles, @circuit, leg.pump)
   claim changes_only(old @debris.particles, @debris.particles, id)
   claim is_one_move(
     old self,
