@@ -161,30 +161,18 @@ test "a part is dented by each of the others' flakes that comes into its zone, b
   }
 }
 
-test "the warning times are just when the reported catch grew enough" (steps: Life, seed: u64) {
-  var gearbox = Gearbox.new(busy_design(), seed), was_bridged = [false; 3]
-  var times = List.filled_by(3, _ => List<Int>())
-  for step in second_by_second(steps) {
-    perform(edit gearbox, step)
-    report = gearbox.report()
-    for at, plug in report.plugs {
-      is_bridged = plug.caught.sum(row => row.size_um * row.count) >= 500
-      if is_bridged and not was_bridged[at] { times[at].push(report.seconds) }
-      was_bridged[at] = is_bridged
-      expect plug.is_warning == is_bridged and plug.warning_times == times[at]
-    }
-  }
-}
-
 // The busy design's steel flakes are 100 and 200 µm, so these gaps are below, at and above each.
 type Gap = Int where 99 <= it <= 101 or 199 <= it <= 201 or it == 400
 type Reach = Int where 1 <= it <= 100
 
 test "a plug warns just while one flake on it, or their chain, spans its gap" (
-  fittings: [(Gap, Reach); 3],
+  drawn: [(Gap, Reach); 3],
   steps: Life,
   seed: u64,
 ) {
+  // A drawn chain seldom just equals its gap. With the busy design's own plugs, 500 µm does.
+  usual: [(Gap, Reach); 3] = [(400, 80); 3]
+  fittings = each(drawn, usual)
   var design = busy_design()
   for at, edit plug in design.plugs { (plug.gap_um, plug.reach_percent) = fittings[at] }
 
