@@ -7,7 +7,7 @@ import ./model/debris {
   Particle, catch_um, catch_um2, drains_catch, drains_oil, holds_flake, keeps_particles,
 }
 import ./model/design { Design, Leg }
-import ./model/machine { Machine, changes_only_part, keeps_waits, stands_still }
+import ./model/machine { Machine, changes_only_part, keeps_waits, takes_no_time }
 import ./model/problem { Problem, StudyProblem, insist }
 import ./model/report { Report, filter_reports, part_reports, plug_reports }
 import ./model/study { Findings, Study }
@@ -86,7 +86,7 @@ export fn Gearbox.change_oil(edit self) {
   claim drains_oil(old @particles(), @particles())
 
   // It takes no time, and strands no sludge.
-  claim stands_still(old @machine, @machine)
+  claim takes_no_time(old @machine, @machine)
 
   @machine.change_oil()
 }
@@ -109,7 +109,7 @@ export fn Gearbox.clean_plug(edit self, plug: Int) fails Problem {
   }
 
   // It takes no time, changes no part, and strands no particle.
-  claim stands_still(old @machine, @machine) and keeps_waits(old @machine, @machine)
+  claim takes_no_time(old @machine, @machine) and keeps_waits(old @machine, @machine)
 
   insist(0 <= plug < @machine.traps.plugs.size, :no_such_plug, plug)
   @machine.empty(:plug(plug))
@@ -133,7 +133,7 @@ export fn Gearbox.replace_filter(edit self, filter: Int) fails Problem {
   }
 
   // It takes no time, changes no part, and strands no particle.
-  claim stands_still(old @machine, @machine) and keeps_waits(old @machine, @machine)
+  claim takes_no_time(old @machine, @machine) and keeps_waits(old @machine, @machine)
 
   insist(0 <= filter < @machine.traps.filters.size, :no_such_filter, filter)
   @machine.empty(:filter(filter))
@@ -158,7 +158,7 @@ export fn Gearbox.set_flows(edit self, flows_l_min: [F64]) fails Problem {
   claim @particles() == old @particles() and identical(@machine.traps, old @machine.traps)
 
   // It takes no time, changes no part, and strands no particle.
-  claim stands_still(old @machine, @machine) and keeps_waits(old @machine, @machine)
+  claim takes_no_time(old @machine, @machine) and keeps_waits(old @machine, @machine)
 
   @machine.set_flows(flows_l_min)
 }
