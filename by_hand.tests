@@ -3,13 +3,13 @@
 import sim
 import ./flakes { Gearbox, run_study }
 import ./model/design { Design }
+import ./model/part { FlakeSize, Part }
 import ./model/report { Report }
 import ./model/samples { cruise, flat, idle, ring, sample_gear, sure_plug }
 import ./model/study { Findings, Layout, Pit, Study }
 import ./model/summary { Notices, Summary }
 import ./model/traps { Filter, Plug }
 import ./model/trial { Failure, Outcome, Schedule, Trial, Warning }
-import ./model/wear { FlakeSize, Part }
 
 // Returns the report as each flight ended, and whether the particle limit stopped the last.
 fn fly_by_hand(design: Design, seed: u64, schedule: Schedule) -> (List<Report>, Bool) {

@@ -4,9 +4,9 @@ import ./helpers { count_in, flown }
 import ./model/counts { Tally, Whereabouts }
 import ./model/curve { Point }
 import ./model/design { Design, Leg }
+import ./model/part { FlakeSize, Part }
 import ./model/samples { cruise, flat, idle, pipe, ring, sample_gear, sure_filter, sure_plug }
 import ./model/traps { Filter, Plug }
-import ./model/wear { FlakeSize, Part }
 
 test "a filter hides damage from a plug behind it, but not from one in its own passage" {
   (passage, on_plug) = each((0, 190), (1, 190), (2, 0))

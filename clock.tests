@@ -4,10 +4,10 @@ import ./flakes { Gearbox }
 import ./helpers { flown }
 import ./model/counts { Tally, Whereabouts }
 import ./model/design { Design }
+import ./model/part { Part }
 import ./model/problem { Problem }
 import ./model/report { PlugReport }
 import ./model/samples { cruise, parked, rig, rig_gear, ring, sample_gear }
-import ./model/wear { Part }
 
 test "a part that's at rest doesn't make a leg skip the wear of the one after it" {
   gear = rig_gear(1.0)

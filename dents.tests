@@ -6,11 +6,11 @@ import ./helpers { flown }
 import ./model/counts { Whereabouts }
 import ./model/curve { Point }
 import ./model/design { Design, Leg }
+import ./model/part { Part }
 import ./model/problem { Problem }
 import ./model/samples {
   cruise, flat, rig, rig_gear, rig_neighbor, ring, sample_gear, starved, sure_filter,
 }
-import ./model/wear { Part }
 
 // Any other part's flake would dent either gear, but only the first sheds. On the rig, the plug
 // takes each flake before it can come around again.

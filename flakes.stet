@@ -11,10 +11,10 @@ import ./model/machine { Machine, changes_only_part, keeps_waits, takes_no_time 
 import ./model/problem { Problem, StudyProblem, insist }
 import ./model/report { Report, filter_reports, part_reports, plug_reports }
 import ./model/study { Findings, Study }
+import ./model/surface { is_pitted, keeps_damage }
 import ./model/times { records_times }
 import ./model/traps { empties, load_mm2 }
 import ./model/travel { journey_goes_on, most_passages, pumped_seconds, went_with_flow }
-import ./model/wear { is_pitted, keeps_damage }
 
 // The claims that hold for every call are on Machine, and each export repeats them. If they were
 // on this type, flakes.h would call them unproved, as it does with any `claim every method`.

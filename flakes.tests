@@ -2,8 +2,8 @@
 
 import ./helpers { count_in, flown }
 import ./model/counts { Whereabouts }
+import ./model/part { Part }
 import ./model/samples { cruise, idle, pipe, ring, sample_gear, starved, sure_plug }
-import ./model/wear { Part }
 
 test "flakes spread around the ring, and most end up in the sump's sludge" {
   gearbox = flown(ring(), [cruise(3000), idle(600)])

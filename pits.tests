@@ -3,11 +3,10 @@
 import ./flakes { Gearbox }
 import ./model/counts { Tally, Whereabouts }
 import ./model/curve { Point }
-import ./model/design { Design }
+import ./model/part { Part }
 import ./model/problem { Problem }
 import ./model/report { PartReport }
 import ./model/samples { cruise, rig, rig_gear }
-import ./model/wear { Part }
 
 // The rig's gear, but it doesn't wear while it has no damage. From 1 mm² up it wears 0.01 mm² a
 // second.

@@ -8,12 +8,12 @@ import ./model/counts { Whereabouts }
 import ./model/curve { Point }
 import ./model/design { Design, Leg }
 import ./model/drift { Oil }
+import ./model/part { Part }
 import ./model/samples {
   crowd, cruise, flat, idle, pipe, ring, sample_gear, sample_oil, shedder, sure_filter, sure_plug,
   swept_zone, tolerance,
 }
 import ./model/traps { Filter, Plug }
-import ./model/wear { Part }
 
 fn is_share(count: Int, expected: F64) -> Bool {
   (F64(count) / F64(crowd)).is_near(expected, tolerance)

@@ -4,10 +4,10 @@ import ./flakes { Gearbox }
 import ./helpers { flown }
 import ./model/design { Design, Leg }
 import ./model/drift { Oil }
+import ./model/part { Part }
 import ./model/problem { Fault, Problem }
 import ./model/samples { cruise, flat, pipe, ring, sample_gear, sample_oil, sure_filter, sure_plug }
 import ./model/traps { Filter, Plug }
-import ./model/wear { Part }
 
 test "a bad design is refused by its field" {
   (design, fault) = each(

@@ -7,11 +7,11 @@ import ./model/curve { Point }
 import ./model/debris { Particle, State }
 import ./model/design { Design, Leg }
 import ./model/drift { Oil }
+import ./model/part { FlakeSize, Part }
 import ./model/problem { Problem }
 import ./model/report { Report }
 import ./model/samples { cruise, flat, idle, pipe, ring, sample_gear, sure_filter, sure_plug }
 import ./model/traps { Filter, Plug }
-import ./model/wear { FlakeSize, Part }
 
 // The ring, with a relief passage from the gallery back to the sump.
 fn busy_design() -> Design {

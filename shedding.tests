@@ -5,8 +5,8 @@ import ./flakes { Gearbox }
 import ./helpers { flown }
 import ./model/debris { Particle }
 import ./model/design { Design, Leg }
+import ./model/part { FlakeSize, Part }
 import ./model/samples { cruise, flat, rig, rig_gear, ring, sample_gear, starved }
-import ./model/wear { FlakeSize, Part }
 
 // The rig with a pit of 1 mm², so that its gear fails at 900 s at the usual rate.
 fn rig_shedding(flakes: [FlakeSize], mm2_per_second: F64 = 0.01, seed: u64 = 1) -> Gearbox {

@@ -3,6 +3,7 @@
 import ./flakes { run_study }
 import ./helpers { flown }
 import ./model/design { Design }
+import ./model/part { Part }
 import ./model/problem { Problem, StudyProblem }
 import ./model/samples {
   cruise, flat, parked, pipe, rig, rig_gear, rig_neighbor, rig_plug, rig_study, rig_warning,
@@ -12,7 +13,6 @@ import ./model/study { Layout, Pit, Study }
 import ./model/summary { Notices, Summary }
 import ./model/traps { Plug }
 import ./model/trial { Failure, Outcome, Schedule, Trial, Warning }
-import ./model/wear { Part }
 
 fn usual_trial() -> Trial {
   Trial {

@@ -4,12 +4,12 @@ import ./flakes { Gearbox }
 import ./helpers { count_in, flown }
 import ./model/counts { Tally }
 import ./model/design { Design }
+import ./model/part { Part }
 import ./model/report { PlugReport }
 import ./model/samples {
   cruise, idle, pipe, rig_plug, ring, shedder, starved, sure_filter, sure_plug, swept_zone,
 }
 import ./model/traps { Plug }
-import ./model/wear { Part }
 
 test "a plug warns in the very second that its catch can bridge its gap" {
   (gap_um, reach_percent, needed) = each((1000, 100, 5), (1001, 100, 6), (1000, 50, 10), (1, 1, 1))

@@ -3,9 +3,9 @@
 import ./circuit { Passage, Zone }
 import ./curve { is_amount, is_signed, largest }
 import ./drift { Oil }
+import ./part { Part }
 import ./problem { insist }
 import ./traps { Filter, Plug }
-import ./wear { Part }
 
 // Items name each other by their positions in these lists, from 0, and so do the results.
 pub data Design {

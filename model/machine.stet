@@ -12,11 +12,12 @@ import ./debris {
 }
 import ./design { Design, Leg }
 import ./drift { Current, Drift, Oil, adds_wait, currents, keeps_sludge }
+import ./part { is_listed }
 import ./problem { insist }
+import ./surface { Surface, has_shed_wear, keeps_damage, keeps_parts }
 import ./times { records_times }
 import ./traps { Traps, keeps_fittings }
 import ./travel { is_one_move, journey_goes_on, most_passages, one_second, went_with_flow }
-import ./wear { Surface, has_shed_wear, is_listed, keeps_damage, keeps_parts }
 
 pub type Machine {
   oil: Oil,

@@ -2,8 +2,8 @@
 
 import ./counts { Tally, Whereabouts }
 import ./debris { Debris }
+import ./surface { Surface }
 import ./traps { Traps, load_mm2 }
-import ./wear { Surface }
 
 pub data PlugReport {
   is_warning: Bool,

@@ -5,10 +5,10 @@ import ./counts { Tally }
 import ./curve { Point }
 import ./design { Design, Leg }
 import ./drift { Oil }
+import ./part { FlakeSize, Part, flake_area_mm2 }
 import ./study { Layout, Pit, Study }
 import ./traps { Filter, Plug }
 import ./trial { Schedule, Warning }
-import ./wear { FlakeSize, Part, flake_area_mm2 }
 
 pub fn flat(y: F64) -> List<Point> { [Point { x: 0.0, y }] }
 

@@ -1,7 +1,6 @@
 import ./design { Leg }
 import ./problem { Fault, Problem }
 import ./samples { cruise, pipe, rig, rig_gear, rig_plug, rig_study, sure_filter }
-import ./wear { Part }
 
 fn scheduled(schedule: Schedule) -> Study { Study { ..rig_study(), schedule } }
 fn flying(flight: List<Leg>) -> Study { scheduled(Schedule { ..rig_study().schedule, flight }) }

@@ -1,8 +1,8 @@
 // When warnings, bypasses and failures are recorded, in words for the claims.
 
 import ./machine { Machine }
+import ./surface { Surface }
 import ./traps { FittedPlug, Traps }
-import ./wear { Surface }
 
 // Each warning, bypass or failure that has begun since `before` has one new time, from `first` to
 // `last`. None has ended, and no other time has been added or changed.

@@ -4,9 +4,9 @@ import ./counts { Tally, is_tally }
 import ./design { Design, Leg }
 import ./machine { Machine }
 import ./problem { insist }
+import ./surface { Surface }
 import ./times { records_times }
 import ./traps { FittedPlug }
-import ./wear { Surface }
 
 // After flight n, each service whose interval divides n is done, to all plugs or all filters. An
 // interval of 0 means never.

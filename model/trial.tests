@@ -1,6 +1,6 @@
+import ./part { Part }
 import ./samples { cruise, flat, pipe, rig, rig_gear, rig_plug, rig_warning, sure_filter }
 import ./traps { Filter, Plug }
-import ./wear { Part }
 
 fn usual() -> Schedule { Schedule { flight: [cruise(100)], max_flights: 20 } }
 
