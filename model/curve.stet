@@ -26,14 +26,16 @@ pub spec fn is_next(points: [Point], next: Int, x: F64) -> Bool {
     and (next == points.size or x < points[next].x)
 }
 
-pub fn next_point(points: [Point], x: F64) -> Size {
+pub fn find_next_point(points: [Point], x: F64) -> Size {
   claim is_next(points, result, x)
 
   points.partition_point(point => not (x < point.x))
 }
 
 // A curve is straight between its points, and level beyond its ends.
-pub fn value_at(points: [Point], x: F64) -> F64 { value_before(points, next_point(points, x), x) }
+pub fn value_at(points: [Point], x: F64) -> F64 {
+  value_before(points, find_next_point(points, x), x)
+}
 
 // The same as value_at, for a caller that already has the next point.
 pub fn value_before(points: [Point], next: Size, x: F64) -> F64 {

@@ -46,13 +46,19 @@ pub type Shedding {
 pub fn Shedding.new(flakes: [FlakeSize]) -> Shedding {
   bands = bands_of(flakes)
   var shedding = Shedding { largest_um: bands[bands.size - 1].size_um, bands }
-  shedding.advance()
+  shedding.pick_next()
   shedding
 }
 
-// Counts the next flake as shed, and picks the one after it.
-pub fn Shedding.advance(edit self) {
-  @shed_um2 += @next_um * @next_um
+// Counts the next flake as shed, and returns its size.
+pub fn Shedding.take_next(edit self) -> Size {
+  size_um = @next_um
+  @shed_um2 += size_um * size_um
+  @pick_next()
+  size_um
+}
+
+fn Shedding.pick_next(edit self) {
   @place += golden_step
   if @place >= 1.0 { @place -= 1.0 }
   @next_um = @bands[@bands.partition_point(band => band.fraction <= @place)].size_um

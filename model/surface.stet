@@ -1,6 +1,6 @@
 // How a gear's or a bearing's surface is damaged, and when it sheds a flake.
 
-import ./curve { is_next, next_point, value_before }
+import ./curve { find_next_point, is_next, value_before }
 import ./part { Part, flake_area_mm2, is_listed }
 import ./shedding { Shedding }
 
@@ -55,7 +55,7 @@ pub fn Surface.new(part: Part) -> Surface {
     damage_mm2: part.initial_mm2,
     failed_at,
     shedding: Shedding.new(part.flakes),
-    next_point: next_point(part.wear, part.initial_mm2),
+    next_point: find_next_point(part.wear, part.initial_mm2),
   }
 }
 
@@ -93,7 +93,7 @@ pub fn Surface.raise_damage_to(edit self, damage_mm2: F64, now: Int) {
 
   @damage_mm2 = damage_mm2
   if @next_point < @part.wear.size and not (damage_mm2 < @part.wear[@next_point].x) {
-    @next_point = next_point(@part.wear, damage_mm2)
+    @next_point = find_next_point(@part.wear, damage_mm2)
   }
 
   if @failed_at is none and @damage_mm2 >= @part.failure_mm2 { @failed_at = now }
@@ -113,7 +113,5 @@ pub fn Surface.has_loose_flake(self) -> Bool { @worn_mm2 >= @shedding.due_mm2 }
 pub fn Surface.take_flake(edit self) -> Size {
   require @has_loose_flake()
 
-  size_um = @shedding.next_um
-  @shedding.advance()
-  size_um
+  @shedding.take_next()
 }
