@@ -1,6 +1,7 @@
 // Wears a simulated gearbox, and carries the particles through its oil passages, to show which
 // damage reaches a magnetic plug and which hides in the filter.
 
+import ./model/area { load_mm2 }
 import ./model/circuit { has_new_flows }
 import ./model/counts { is_tally, is_whereabouts }
 import ./model/debris {
@@ -13,7 +14,7 @@ import ./model/report { Report, filter_reports, part_reports, plug_reports }
 import ./model/study { Findings, Study }
 import ./model/surface { is_pitted, keeps_damage }
 import ./model/times { records_times }
-import ./model/traps { empties, load_mm2 }
+import ./model/traps { empties }
 import ./model/travel { journey_goes_on, most_passages, pumped_seconds, went_with_flow }
 
 // The claims that hold for every call are on Machine, and each export repeats them. If they were

@@ -1,6 +1,5 @@
 // A gear or a bearing, as the caller describes it.
 
-import math { pi }
 import ./curve { Point, is_amount, is_chance, is_curve, is_positive }
 import ./problem { insist }
 
@@ -68,10 +67,4 @@ fn Kind.cycles_per_turn(self) -> F64 {
 pub fn Part.duty(self, torque: F64, speed: F64) -> F64 {
   cycles = @rpm * speed / 60.0 * @kind.cycles_per_turn()
   cycles / 1.0e6 * torque.pow(@load_exponent)
-}
-
-// A flake is a disc, and its size is its diameter.
-pub fn flake_area_mm2(size_um: Int) -> F64 {
-  size_mm = F64(size_um) / 1000.0
-  pi / 4.0 * (size_mm * size_mm)
 }

@@ -1,9 +1,10 @@
 // The results that the caller plots. Each time is in seconds since the gearbox was made.
 
+import ./area { load_mm2 }
 import ./counts { Tally, Whereabouts }
 import ./debris { Debris }
 import ./surface { Surface }
-import ./traps { Traps, load_mm2 }
+import ./traps { Traps }
 
 pub data PlugReport {
   is_warning: Bool,

@@ -1,11 +1,12 @@
 // Simple pieces of a gearbox, for the tests to vary.
 
+import ./area { flake_area_mm2 }
 import ./circuit { Passage, Zone }
 import ./counts { Tally }
 import ./curve { Point }
 import ./design { Design, Leg }
 import ./drift { Oil }
-import ./part { FlakeSize, Part, flake_area_mm2 }
+import ./part { FlakeSize, Part }
 import ./study { Layout, Pit, Study }
 import ./traps { Filter, Plug }
 import ./trial { Schedule, Warning }

@@ -1,6 +1,7 @@
 // The queue of a part's flakes: the size of each, and how much wear brings it off.
 
-import ./part { FlakeSize, flake_area_mm2, is_listed }
+import ./area { flake_area_mm2, shed_area_mm2 }
+import ./part { FlakeSize, is_listed }
 
 // By number, this fraction of a part's flakes are of this size or smaller.
 type Band { size_um: Size, fraction: F64 }
@@ -65,11 +66,8 @@ fn Shedding.pick_next(edit self) {
   @due_mm2 = @area_mm2(@shed_um2 + @next_um * @next_um)
 }
 
-// The area of some flakes, from the sum of the squares of their sizes. It goes by a count of the
-// largest flakes, which is exact if that's the only size.
-pub fn Shedding.area_mm2(self, um2: i128) -> F64 {
-  F64(um2) / (F64(@largest_um) * F64(@largest_um)) * flake_area_mm2(@largest_um)
-}
+// The area of some of these flakes, from the sum of the squares of their sizes.
+pub fn Shedding.area_mm2(self, um2: i128) -> F64 { shed_area_mm2(um2, @largest_um) }
 
 // Whether the next flake is due at the area of itself and all those before it.
 pub spec fn Shedding.is_due_in_full(self) -> Bool {

@@ -1,7 +1,8 @@
 // How a gear's or a bearing's surface is damaged, and when it sheds a flake.
 
+import ./area { flake_area_mm2 }
 import ./curve { find_next_point, is_next, value_before }
-import ./part { Part, flake_area_mm2, is_listed }
+import ./part { Part, is_listed }
 import ./shedding { Shedding }
 
 pub type Surface {

@@ -1,7 +1,7 @@
 // Magnetic plugs and filters, which catch particles as the oil carries them by.
 
-import math { pi }
 import random { Rng }
+import ./area { load_mm2 }
 import ./curve { Point, is_chance, is_curve, is_positive, value_at }
 import ./debris { Holder }
 import ./problem { insist }
@@ -82,9 +82,6 @@ pub type FittedFilter {
 }
   claim @filter.capacity_mm2 > 0.0
   claim (@bypassed_at is not none) == (load_mm2(@catch_um2) >= @filter.capacity_mm2)
-
-// The area of some discs, from the sum of the squares of their diameters.
-pub fn load_mm2(catch_um2: Int) -> F64 { pi / 4.0 * (F64(catch_um2) / 1.0e6) }
 
 fn FittedFilter.new(filter: Filter) -> FittedFilter {
   require filter.capacity_mm2 > 0.0
