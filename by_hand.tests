@@ -6,10 +6,11 @@ import ./model/design { Design }
 import ./model/part { FlakeSize, Part }
 import ./model/report { Report }
 import ./model/samples { cruise, flat, idle, ring, sample_gear, sure_plug }
+import ./model/schedule { Failure, Schedule, Warning }
 import ./model/study { Findings, Layout, Pit, Study }
 import ./model/summary { Notices, Summary }
 import ./model/traps { Filter, Plug }
-import ./model/trial { Failure, Outcome, Schedule, Trial, Warning }
+import ./model/trial { Outcome, Trial }
 
 // Returns the report as each flight ended, and whether the particle limit stopped the last.
 fn fly_by_hand(design: Design, seed: u64, schedule: Schedule) -> (List<Report>, Bool) {

@@ -9,10 +9,11 @@ import ./model/samples {
   cruise, flat, parked, pipe, rig, rig_gear, rig_neighbor, rig_plug, rig_study, rig_warning,
   swept_zone,
 }
+import ./model/schedule { Failure, Schedule, Warning }
 import ./model/study { Layout, Pit, Study }
 import ./model/summary { Notices, Summary }
 import ./model/traps { Plug }
-import ./model/trial { Failure, Outcome, Schedule, Trial, Warning }
+import ./model/trial { Outcome, Trial }
 
 fn usual_trial() -> Trial {
   Trial {

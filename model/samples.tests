@@ -7,9 +7,9 @@ import ./curve { Point }
 import ./design { Design, Leg }
 import ./drift { Oil }
 import ./part { FlakeSize, Part }
+import ./schedule { Schedule, Warning }
 import ./study { Layout, Pit, Study }
 import ./traps { Filter, Plug }
-import ./trial { Schedule, Warning }
 
 pub fn flat(y: F64) -> List<Point> { [Point { x: 0.0, y }] }
 

@@ -6,9 +6,10 @@ import ./circuit { Circuit }
 import ./curve { is_amount }
 import ./design { Design }
 import ./problem { StudyProblem, insist }
-import ./summary { Score, Summary, rank, is_summary, summarize }
+import ./schedule { Schedule }
+import ./summary { Score, Summary, is_summary, rank, summarize }
 import ./traps { Plug }
-import ./trial { Schedule, Trial }
+import ./trial { Trial }
 
 // It may have no plugs.
 pub data Layout { plugs: List<Plug> }
@@ -147,16 +148,7 @@ fn Study.add_trials(self, edit trials: List<Trial>, design: Design, layout: Int,
   for n in 0..@seed_count {
     seed = @first_seed + u64(n)
     events = @schedule.run_trial(design, seed)
-    trials.push(Trial {
-      layout,
-      pit,
-      seed,
-      outcome: events.outcome(@needed_notice_seconds),
-      notice_seconds: events.notice_seconds(),
-      failure: events.failure,
-      warning: events.warning,
-      ended_at: events.ended_at,
-    })
+    trials.push(Trial.new(layout, pit, seed, events, @needed_notice_seconds))
   }
 }
 

@@ -23,7 +23,7 @@ pub data Summary {
   warned_in_time: Int = 0,
 }
 
-pub spec fn is_summary(summary: Summary, trials: [Trial], needed_seconds: Int) -> Bool {
+pub spec fn is_summary(summary: Summary, trials: [Trial], needed_notice_seconds: Int) -> Bool {
   summary.timely == trials.count(trial => trial.outcome is :timely)
     and summary.late == trials.count(trial => trial.outcome is :late)
     and summary.missed == trials.count(trial => trial.outcome is :missed)
@@ -34,7 +34,7 @@ pub spec fn is_summary(summary: Summary, trials: [Trial], needed_seconds: Int) -
     and summary.warned_in_time == trials.count(
       trial => trial.failure is none
         and trial.warning is some(warning)
-        and warning.seconds + needed_seconds <= trial.ended_at
+        and warning.seconds + needed_notice_seconds <= trial.ended_at
     )
 }
 
@@ -51,9 +51,9 @@ spec fn is_spread(given: Notices?, rising: [Int]) -> Bool {
     and notices.greatest == rising[rising.size - 1]
 }
 
-pub fn summarize(layout: Int, pit: Int, trials: [Trial], needed_seconds: Int) -> Summary {
+pub fn summarize(layout: Int, pit: Int, trials: [Trial], needed_notice_seconds: Int) -> Summary {
   claim result.layout == layout and result.pit == pit
-  claim is_summary(result, trials, needed_seconds)
+  claim is_summary(result, trials, needed_notice_seconds)
   claim result.total() == trials.size
 
   Summary {
@@ -66,7 +66,7 @@ pub fn summarize(layout: Int, pit: Int, trials: [Trial], needed_seconds: Int) ->
     warned_only: trials.count(trial => trial.outcome == :warned_only),
     quiet: trials.count(trial => trial.outcome == :quiet),
     notices: spread(trials.filter_map(trial => trial.notice_seconds)),
-    warned_in_time: trials.count(trial => trial.is_warned_in_time(needed_seconds)),
+    warned_in_time: trials.count(trial => trial.is_warned_in_time(needed_notice_seconds)),
   }
 }
 
