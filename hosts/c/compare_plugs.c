@@ -8,7 +8,6 @@
 #include <inttypes.h>
 #include <stdio.h>
 #include <stdlib.h>
-#include <string.h>
 
 static const char *const part_names[] = {
     "input pinion", "planet bearing", "mast bearing", "bronze cage"};
@@ -72,16 +71,7 @@ static bool has_failed(const flakes_Report *report) {
 
 // Flies one gearbox by hand, to see more than a study records. The caller frees the report.
 static flakes_Report fly_until_failure(int plug_passage, int pitted, uint64_t seed) {
-  flakes_Part parts[COUNT(sound_parts)];
-  memcpy(parts, sound_parts, sizeof parts);
-  parts[pitted].initial_mm2 = 1;
-
-  flakes_Plug plugs[] = {PLUG(plug_passage)};
-  flakes_Design design = helicopter;
-  design.parts.data = parts;
-  design.plugs = (flakes_PlugList)LIST(plugs);
-
-  flakes_GearboxOrProblem made = flakes_Gearbox_new(&design, seed);
+  flakes_GearboxOrProblem made = new_helicopter(plug_passage, (flakes_Pit){pitted, 1}, seed);
   if (made.kind == flakes_GearboxOrProblem_failed) give_up(flakes_Problem_message(&made.failed));
   flakes_Gearbox *gearbox = &made.ok;
 

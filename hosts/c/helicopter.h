@@ -4,6 +4,7 @@
 
 #include "flakes.h"
 #include "lists.h"
+#include <string.h>
 
 enum { GALLERY, INPUT_CASE, PLANET_CASE, MAST_CASE, SUMP };
 enum { INPUT_JET, PLANET_JET, MAST_JET, INPUT_DRAIN, MAST_DRAIN, PLANET_DRAIN, PUMP_INLET };
@@ -79,5 +80,24 @@ static flakes_Point plug_capture[] = {{50, 0.02}, {1000, 0.7}};
 
 #define PLUG(place) \
   {.passage = (place), .capture = LIST(plug_capture), .gap_um = 1500, .reach_percent = 60}
+
+// Copies the sound parts into `parts`, for the caller to change, and returns a design that has them.
+static inline flakes_Design helicopter_with(flakes_Part parts[COUNT(sound_parts)]) {
+  memcpy(parts, sound_parts, sizeof sound_parts);
+  flakes_Design design = helicopter;
+  design.parts.data = parts;
+  return design;
+}
+
+// Makes the gearbox with one plug and one pit.
+static inline flakes_GearboxOrProblem new_helicopter(int plug_passage, flakes_Pit pit,
+                                                     uint64_t seed) {
+  flakes_Part parts[COUNT(sound_parts)];
+  flakes_Design design = helicopter_with(parts);
+  parts[pit.part].initial_mm2 = pit.area_mm2;
+  flakes_Plug plugs[] = {PLUG(plug_passage)};
+  design.plugs = (flakes_PlugList)LIST(plugs);
+  return flakes_Gearbox_new(&design, seed);
+}
 
 #endif

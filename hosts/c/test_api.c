@@ -1,4 +1,5 @@
 // Calls each export from C, to check what crosses the boundary and who frees it.
+#include "checks.h"
 #include "flakes.h"
 #include "lists.h"
 #include <assert.h>
@@ -36,10 +37,6 @@ static flakes_Gearbox made(int64_t max_particles) {
 static flakes_NothingOrProblem fly(flakes_Gearbox *gearbox, int64_t seconds, double torque) {
   flakes_Leg leg = {.seconds = seconds, .torque = torque, .speed = 1, .pump = 1, .oil_celsius = 80};
   return flakes_Gearbox_fly(gearbox, (flakes_LegSlice){&leg, 1});
-}
-
-static bool is_ok(flakes_NothingOrProblem result) {
-  return result.kind == flakes_NothingOrProblem_ok;
 }
 
 static bool fails_with(flakes_NothingOrProblem result, flakes_Fault fault) {

@@ -1,4 +1,5 @@
 // Starts pits from C, in the demo's gearbox, and flies and parks it.
+#include "checks.h"
 #include "flakes.h"
 #include "helicopter.h"
 #include "lists.h"
@@ -7,21 +8,9 @@
 #include <string.h>
 
 static flakes_Gearbox made(double pinion_mm2) {
-  flakes_Part parts[COUNT(sound_parts)];
-  memcpy(parts, sound_parts, sizeof parts);
-  parts[PINION].initial_mm2 = pinion_mm2;
-  flakes_Plug plugs[] = {PLUG(PUMP_INLET)};
-  flakes_Design design = helicopter;
-  design.parts = (flakes_PartList)LIST(parts);
-  design.plugs = (flakes_PlugList)LIST(plugs);
-
-  flakes_GearboxOrProblem result = flakes_Gearbox_new(&design, 0);
+  flakes_GearboxOrProblem result = new_helicopter(PUMP_INLET, (flakes_Pit){PINION, pinion_mm2}, 0);
   assert(result.kind == flakes_GearboxOrProblem_ok);
   return result.ok;
-}
-
-static bool is_ok(flakes_NothingOrProblem result) {
-  return result.kind == flakes_NothingOrProblem_ok;
 }
 
 static void fly(flakes_Gearbox *gearbox, int flights) {
@@ -56,17 +45,6 @@ static void test_a_pit_after_twelve_flights_warns_and_fails_twelve_hours_later(v
   assert(first_warns_and_fails_at(&from_the_start, 503296 - 43200, 955102 - 43200));
   flakes_drop_Gearbox(&pitted);
   flakes_drop_Gearbox(&from_the_start);
-}
-
-static bool have_same_bytes(const void *a, const void *b, size_t a_size, size_t b_size) {
-  return a_size == b_size && (a_size == 0 || memcmp(a, b, a_size) == 0);
-}
-
-#define SAME_LIST(a, b) \
-  have_same_bytes((a).data, (b).data, (a).size * sizeof *(a).data, (b).size * sizeof *(b).data)
-
-static bool have_same_time(flakes_IntOrNone a, flakes_IntOrNone b) {
-  return a.is_some == b.is_some && (!a.is_some || a.value == b.value);
 }
 
 static void check_same_reports(flakes_Report a, flakes_Report b) {

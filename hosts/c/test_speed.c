@@ -1,5 +1,6 @@
 // Gives the demo's study its inputs in other forms, which should change neither its findings nor
 // its time by much.
+#include "checks.h"
 #include "demo_study.h"
 #include "flakes.h"
 #include "helicopter.h"
@@ -37,28 +38,6 @@ static void compare(const char *title, flakes_Study plain, flakes_Study varied,
   assert(varied_time <= 2 * plain_time);
 }
 
-static void check_same_record(flakes_Trial a, flakes_Trial b) {
-  assert(a.outcome == b.outcome && a.ended_at == b.ended_at);
-  assert(a.failure.is_some && b.failure.is_some);
-  assert(a.failure.value.seconds == b.failure.value.seconds);
-  assert(a.failure.value.part == b.failure.value.part);
-  assert(a.notice_seconds.value == b.notice_seconds.value);
-  assert(a.warning.is_some == b.warning.is_some);
-  if (!a.warning.is_some) return;
-
-  flakes_Warning x = a.warning.value, y = b.warning.value;
-  assert(x.seconds == y.seconds && x.plug == y.plug && x.caught.size == y.caught.size);
-  assert(memcmp(x.caught.data, y.caught.data, x.caught.size * sizeof(flakes_Tally)) == 0);
-}
-
-// The study's parts are static, and last until the next call.
-static flakes_Study with_own_parts(flakes_Study study) {
-  static flakes_Part parts[COUNT(sound_parts)];
-  memcpy(parts, sound_parts, sizeof parts);
-  study.design.parts = (flakes_PartList)LIST(parts);
-  return study;
-}
-
 enum { PINION_SEEDS = 200, MOST_COPIES = 21 };
 
 // A plug at the input drain, and a pitted pinion.
@@ -69,9 +48,12 @@ static flakes_Study pinion_study(void) {
 }
 
 // Lists each row of flake sizes many times, evenly from `spread` below its size to `spread` above.
+// The study's lists are static, and last until the next call.
 static flakes_Study in_more_rows(int copies, double spread) {
   static flakes_FlakeSize rows[COUNT(sound_parts)][COUNT(spall) * MOST_COPIES];
-  flakes_Study study = with_own_parts(pinion_study());
+  static flakes_Part parts[COUNT(sound_parts)];
+  flakes_Study study = pinion_study();
+  study.design = helicopter_with(parts);
   for (size_t at = 0; at < COUNT(sound_parts); at++) {
     flakes_FlakeSizeList plain = sound_parts[at].flakes;
     for (size_t i = 0; i < plain.size * copies; i++) {
@@ -79,7 +61,7 @@ static flakes_Study in_more_rows(int copies, double spread) {
       double scale = 1 - spread + 2 * spread * (i / plain.size) / (copies - 1);
       rows[at][i] = (flakes_FlakeSize){llround(row.size_um * scale), row.share};
     }
-    study.design.parts.data[at].flakes = (flakes_FlakeSizeList){rows[at], plain.size * copies, 0};
+    parts[at].flakes = (flakes_FlakeSizeList){rows[at], plain.size * copies, 0};
   }
   return study;
 }
@@ -149,9 +131,11 @@ static flakes_PointList tabulated(flakes_PointList curve, double end) {
 }
 
 static void test_long_wear_tables_change_nothing(int64_t seeds) {
-  flakes_Study study = with_own_parts(demo_study(seeds));
+  flakes_Part parts[COUNT(sound_parts)];
+  flakes_Study study = demo_study(seeds);
+  study.design = helicopter_with(parts);
   for (size_t at = 0; at < COUNT(sound_parts); at++) {
-    study.design.parts.data[at].wear = tabulated(sound_parts[at].wear, sound_parts[at].failure_mm2);
+    parts[at].wear = tabulated(sound_parts[at].wear, sound_parts[at].failure_mm2);
   }
   compare("wear at every 0.01 mm2", demo_study(seeds), study, check_same_record);
 }
@@ -166,9 +150,8 @@ static void test_no_list_costs_much_by_its_length(void) {
   study.schedule.flight = (flakes_LegList)LIST(legs);
 
   flakes_Part parts[COUNT(sound_parts)];
-  memcpy(parts, sound_parts, sizeof parts);
+  study.design = helicopter_with(parts);
   parts[PINION].flakes = (flakes_FlakeSizeList)SIZES({50, 1});
-  study.design.parts = (flakes_PartList)LIST(parts);
   flakes_Zone wide_zones[COUNT(zones)];
   memcpy(wide_zones, zones, sizeof zones);
   wide_zones[SUMP].floor_cm2 *= 30;

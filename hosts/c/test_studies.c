@@ -1,4 +1,5 @@
 // Runs studies from C: on the demo's gearbox, and at sizes that need the optimized library.
+#include "checks.h"
 #include "demo_study.h"
 #include "flakes.h"
 #include "helicopter.h"
@@ -10,12 +11,12 @@
 static flakes_Plug planet_drain[] = {PLUG(PLANET_DRAIN)};
 static flakes_Layout one_layout[] = {{LIST(planet_drain)}};
 
+// The demo's study, with just a plug in the planet drain and this one pit.
 static flakes_Study study_of(flakes_Pit *pit, int64_t seed_count) {
-  return (flakes_Study){
-      .design = helicopter, .layouts = LIST(one_layout), .pits = {pit, 1, 0},
-      .seed_count = seed_count, .needed_notice_seconds = 36000,
-      .schedule = {.flight = LIST(flight), .max_flights = 1000, .flights_per_oil_change = 50},
-  };
+  flakes_Study study = demo_study(seed_count);
+  study.layouts = (flakes_LayoutList)LIST(one_layout);
+  study.pits = (flakes_PitList){pit, 1, 0};
+  return study;
 }
 
 static flakes_Findings run(const flakes_Study *study) {
@@ -31,18 +32,6 @@ static bool has_counts(flakes_Summary summary, int64_t timely, int64_t late, int
 
 static bool has_notices(flakes_Summary summary, flakes_Notices notices) {
   return summary.notices.is_some && memcmp(&summary.notices.value, &notices, sizeof notices) == 0;
-}
-
-// Both trials have to have a failure and a warning.
-static bool have_same_results(flakes_Trial a, flakes_Trial b) {
-  assert(a.failure.is_some && a.warning.is_some && b.failure.is_some && b.warning.is_some);
-  flakes_Warning x = a.warning.value, y = b.warning.value;
-  return a.seed == b.seed && a.outcome == b.outcome && a.ended_at == b.ended_at &&
-         a.notice_seconds.value == b.notice_seconds.value &&
-         a.failure.value.seconds == b.failure.value.seconds &&
-         a.failure.value.part == b.failure.value.part && x.seconds == y.seconds &&
-         x.plug == y.plug && x.caught.size == y.caught.size &&
-         memcmp(x.caught.data, y.caught.data, x.caught.size * sizeof(flakes_Tally)) == 0;
 }
 
 static void test_a_trial_is_the_same_in_any_study(void) {
@@ -69,8 +58,9 @@ static void test_a_trial_is_the_same_in_any_study(void) {
   study.seed_count = 2;
   flakes_Findings among = run(&study);
   assert(among.trials.size == 12);
-  assert(have_same_results(among.trials.data[10], alone.trials.data[1]));
-  assert(have_same_results(among.trials.data[11], alone.trials.data[2]));
+  assert(among.trials.data[10].warning.is_some && among.trials.data[11].warning.is_some);
+  check_same_record(among.trials.data[10], alone.trials.data[1]);
+  check_same_record(among.trials.data[11], alone.trials.data[2]);
   flakes_drop_Findings(&alone);
   flakes_drop_Findings(&among);
 }
@@ -167,13 +157,13 @@ static void test_a_study_is_no_slower_than_its_trials_by_hand(void) {
 
   for (int seed = 0; seed < 200; seed++) {
     flakes_Gearbox gearbox = flakes_Gearbox_new(&study.design, seed).ok;
-    for (int flights = 1; flights <= 1000; flights++) {
+    for (int flights = 1; flights <= MAX_FLIGHTS; flights++) {
       flakes_NothingOrProblem flown =
           flakes_Gearbox_fly(&gearbox, (flakes_LegSlice){one_second, 1});
       assert(flown.kind == flakes_NothingOrProblem_ok);
       flakes_Report report = flakes_Gearbox_report(&gearbox);
       flakes_drop_Report(&report);
-      if (flights % 50 == 0) flakes_Gearbox_change_oil(&gearbox);
+      if (flights % FLIGHTS_PER_OIL_CHANGE == 0) flakes_Gearbox_change_oil(&gearbox);
     }
     flakes_drop_Gearbox(&gearbox);
   }
