@@ -13,14 +13,10 @@ compile() {
     -iquote dist/c -iquote hosts/c "$1" dist/c/flakes_rt.c dist/c/libflakes.a -pthread -o "$2"
 }
 
-compile hosts/c/test_api.c dist/test_api
-dist/test_api
-
-compile hosts/c/test_pits.c dist/test_pits
-dist/test_pits
-
-compile hosts/c/test_studies.c dist/test_studies
-dist/test_studies
+for name in test_api test_parking test_pits test_studies; do
+  compile "hosts/c/$name.c" "dist/$name"
+  "dist/$name"
+done
 
 compile hosts/c/compare_plugs.c dist/compare_plugs
 dist/compare_plugs > dist/compare_plugs.txt
