@@ -140,54 +140,76 @@ static void test_long_wear_tables_change_nothing(int64_t seeds) {
   compare("wear at every 0.01 mm2", demo_study(seeds), study, check_same_record);
 }
 
+// A study, with its own copy of each item whose lists are made longer below. It points into itself,
+// so don't copy it.
+typedef struct {
+  flakes_Study study;
+  flakes_Part parts[COUNT(sound_parts)];
+  flakes_Zone zones[COUNT(zones)];
+  flakes_Filter filter;
+  flakes_Plug plug;
+  flakes_Layout layout;
+  flakes_Leg legs[120];
+} BusyStudy;
+
+static flakes_FlakeSize fine_flakes[] = {{50, 1}};
+
 // The pinion sheds 30,000 fine flakes, most of which settle, in a flight of short legs. So every
 // curve is read often.
-static void test_no_list_costs_much_by_its_length(void) {
-  static flakes_Leg legs[120];
-  for (size_t i = 0; i < COUNT(legs); i++) legs[i] = (flakes_Leg){30, 0.9, 1, 1, 90};
-  flakes_Study study = pinion_study();
-  study.seed_count = 10;
-  study.schedule.flight = (flakes_LegList)LIST(legs);
+static void set_up(BusyStudy *busy) {
+  flakes_Study *study = &busy->study;
+  *study = pinion_study();
+  study->seed_count = 10;
 
-  flakes_Part parts[COUNT(sound_parts)];
-  study.design = helicopter_with(parts);
-  parts[PINION].flakes = (flakes_FlakeSizeList)SIZES({50, 1});
-  flakes_Zone wide_zones[COUNT(zones)];
-  memcpy(wide_zones, zones, sizeof zones);
-  wide_zones[SUMP].floor_cm2 *= 30;
-  study.design.zones.data = wide_zones;
+  study->design = helicopter_with(busy->parts);
+  busy->parts[PINION].flakes = (flakes_FlakeSizeList)LIST(fine_flakes);
 
-  flakes_Study varied = study;
-  flakes_Part long_parts[COUNT(parts)];
-  memcpy(long_parts, parts, sizeof parts);
-  flakes_Zone long_zones[COUNT(zones)];
-  memcpy(long_zones, wide_zones, sizeof zones);
-  flakes_Filter filter = filters[0];
-  flakes_Plug plug = layouts[0].plugs.data[0];
-  varied.design.parts.data = long_parts;
-  varied.design.zones.data = long_zones;
-  varied.design.filters.data = &filter;
-  varied.layouts.data = &(flakes_Layout){{&plug, 1, 0}};
+  memcpy(busy->zones, zones, sizeof zones);
+  busy->zones[SUMP].floor_cm2 *= 30;
+  study->design.zones = (flakes_ZoneList)LIST(busy->zones);
+
+  busy->filter = filters[0];
+  study->design.filters = (flakes_FilterList){&busy->filter, 1, 0};
+
+  busy->plug = (flakes_Plug)PLUG(INPUT_DRAIN);
+  busy->layout = (flakes_Layout){{&busy->plug, 1, 0}};
+  study->layouts = (flakes_LayoutList){&busy->layout, 1, 0};
+
+  for (size_t i = 0; i < COUNT(busy->legs); i++) {
+    busy->legs[i] =
+        (flakes_Leg){.seconds = 30, .torque = 0.9, .speed = 1, .pump = 1, .oil_celsius = 90};
+  }
+  study->schedule.flight = (flakes_LegList)LIST(busy->legs);
+}
+
+static void test_no_curve_costs_much_by_its_length(void) {
+  BusyStudy plain, varied;
+  set_up(&plain);
 
   struct { const char *title; flakes_PointList *curve; } curves[] = {
-      {"a long viscosity", &varied.design.oil.viscosity},
-      {"a long lift", &long_zones[SUMP].lift},
-      {"a long wear", &long_parts[PINION].wear},
-      {"a long dent_chance", &long_parts[BRONZE_CAGE].dent_chance},
-      {"a plug's long capture", &plug.capture},
-      {"a filter's long capture", &filter.capture},
+      {"a long viscosity", &varied.study.design.oil.viscosity},
+      {"a long lift", &varied.zones[SUMP].lift},
+      {"a long wear", &varied.parts[PINION].wear},
+      {"a long dent_chance", &varied.parts[BRONZE_CAGE].dent_chance},
+      {"a plug's long capture", &varied.plug.capture},
+      {"a filter's long capture", &varied.filter.capture},
   };
   for (size_t i = 0; i < COUNT(curves); i++) {
-    flakes_PointList plain = *curves[i].curve;
-    *curves[i].curve = tabulated(plain, 200);
-    compare(curves[i].title, study, varied, check_same_record);
-    *curves[i].curve = plain;
+    set_up(&varied);
+    *curves[i].curve = tabulated(*curves[i].curve, 200);
+    compare(curves[i].title, plain.study, varied.study, check_same_record);
   }
+}
+
+static void test_many_rows_of_sizes_cost_little(void) {
+  BusyStudy plain, varied;
+  set_up(&plain);
+  set_up(&varied);
 
   static flakes_FlakeSize rows[20000];
-  for (size_t i = 0; i < COUNT(rows); i++) rows[i] = parts[PINION].flakes.data[0];
-  long_parts[PINION].flakes = (flakes_FlakeSizeList)LIST(rows);
-  compare("20,000 rows of sizes", study, varied, check_same_record);
+  for (size_t i = 0; i < COUNT(rows); i++) rows[i] = fine_flakes[0];
+  varied.parts[PINION].flakes = (flakes_FlakeSizeList)LIST(rows);
+  compare("20,000 rows of sizes", plain.study, varied.study, check_same_record);
 }
 
 // The argument is how many seeds to give the whole of the demo's study.
@@ -198,5 +220,6 @@ int main(int argc, char **argv) {
   test_a_histogram_gives_about_the_same_notice("each size spread over 21", 21);
   test_nights_on_the_ground_cost_little(seeds);
   test_long_wear_tables_change_nothing(seeds);
-  test_no_list_costs_much_by_its_length();
+  test_no_curve_costs_much_by_its_length();
+  test_many_rows_of_sizes_cost_little();
 }
