@@ -36,8 +36,8 @@ These are the ones that neither SPEC.md nor README.md gives.
 ### Input
 - The caller's measurements may be at most 1e9, and a load exponent at most 20, so that nothing
   overflows. A part can't be less dense than the oil.
-- A zone's flows in and out need only agree to within 1%, in the design and in `set_flows`, since
-  measured flows are rounded. A flowing passage that's part of no loop is still accepted.
+- `set_flows` checks flows just as a design does. A flowing passage that's part of no loop is
+  accepted, so long as every zone is in balance.
 - `start_pit` is refused for a part that the design doesn't have, then for an area that isn't from 0
   to 1e9, and then for one below the part's present damage. The refusal names the part.
 
@@ -53,11 +53,10 @@ These are the ones that neither SPEC.md nor README.md gives.
 - A leg that would go past the clock's end is flown up to it, and `fly` then fails with
   `clock_limit`.
 - Either limit stops the clock for good. The results can still be read, and services and pits still
-  work. In a study, either stops just that trial.
+  work. A study goes on to its next trial.
 
 ### Studies
-- A pit replaces one part's initial damage, and the other parts keep theirs. A part that starts out
-  failed has failed at 0 s, and the first flight is still flown.
+- A part that starts out failed has failed at 0 s, and the first flight is still flown.
 - After flight n, each service whose interval divides n is done, to all plugs or all filters. An
   interval of 0 means never.
 - A record has the first warning even if it follows the failure. The warning has its plug's catch as

@@ -1,126 +1,156 @@
 # Metal Flakes in the Oil
 
-A library for C programs. It wears a simulated gearbox and carries the particles through its oil
-passages, to show which damage reaches a magnetic plug and which hides in the filter.
+This library helps a gearbox team to choose places for the magnetic plugs that catch metal flakes
+and warn of wear. It wears a simulated gearbox and carries the flakes through its oil passages, to
+show which damage reaches a plug in time and which hides in the filter. You call it from C.
 
-You supply gears, bearings, oil passages, plugs, filters and wear curves, and then fly the gearbox.
-You get each plug's warning times and its catch, sorted by size and source. The results are only as
-good as your curves: nothing here has been checked against a real gearbox.
+You describe the gears, bearings, oil passages, filters and wear curves, and the library compares
+your layouts of plugs by how much notice each gives of a failure. The results are only as good as
+your curves, since nothing here has been checked against a real gearbox.
 
-## Build it
-    stet release flakes.stet --lib c -o out
-    cc -O2 -iquote out hosts/c/compare_plugs.c out/libflakes.a -o out/compare_plugs
-    out/compare_plugs [SEEDS [FLIGHTS_PER_CLEANING]]
+## Run a study of plug layouts
+Plugs compete for the same flakes, and a few runs of chance mislead. So a *study* runs one *trial*
+for each layout, pit and seed. A *pit* is the initial damage that the trial gives to one part, in
+place of the design's, and the *seed* decides every chance event. Each trial makes a new gearbox,
+and repeats a flight until a part fails or the flights run out.
 
-That caller studies six layouts of plugs in a made-up helicopter gearbox, and prints their timely
-trials, median notices and ranking. By default it uses 20 seeds and never cleans a plug. That takes
-about ten seconds, and [its output](hosts/c/compare_plugs.txt) begins:
-
-    Seeds: 20. Notice needed: 10 hours. Flights between plug cleanings: never cleaned.
-
-    Timely trials, by pitted part
-    plugs                    input pinion  planet bearing    mast bearing     bronze cage
-    input drain                        20               0               0               0
-    mast drain                          0               0              20               0
-    planet drain                        0               8              20               0
-    pump inlet                         20               0               5               0
-    after the filter                    0               0               0               0
-    input and mast drains              20               0              20               0
-
-## Call it
-out/flakes.h describes the records and their units. Save this as first.c, and compile it with
-`cc -iquote out -iquote hosts/c first.c out/libflakes.a`.
+This study tries a plug in two places, and asks for 50 hours of notice. Save it as study.c.
 
 ```c
 #include "flakes.h"
-#include "lists.h"
+#include <inttypes.h>
 #include <stdio.h>
 
+// A list is its items, their count and a capacity of 0, which says that the memory is yours.
+#define LIST(array) {(array), sizeof(array) / sizeof(array)[0], 0}
+#define CURVE(...) LIST(((flakes_Point[]){__VA_ARGS__}))
+
 int main(void) {
-  flakes_Zone zones[] = {{.volume_l = 5, .floor_cm2 = 300, .lift = CURVE({0, 0.01})}};
-  flakes_Passage passages[] = {{.from = 0, .to = 0, .flow_l_min = 20}};
+  // Oil drains from a gear's case (zone 0) to a sump (zone 1), and is pumped back through a filter.
+  flakes_Zone zones[] = {{.volume_l = 1, .floor_cm2 = 50, .lift = CURVE({0, 0.01})},
+                         {.volume_l = 10, .floor_cm2 = 2500, .lift = CURVE({0, 0})}};
+  flakes_Passage passages[] = {{.from = 0, .to = 1, .flow_l_min = 20},
+                               {.from = 1, .to = 0, .flow_l_min = 20}};
+  flakes_Filter filters[] = {{.passage = 1, .capture = CURVE({0, 1}), .capacity_mm2 = 500}};
+  flakes_FlakeSize sizes[] = {{.size_um = 100, .share = 1}, {.size_um = 500, .share = 9}};
   flakes_Part parts[] = {{
       .kind = {.kind = flakes_Kind_gear, .gear = 1}, .zone = 0, .rpm = 6000,
       .density_kg_m3 = 7800, .is_magnetic = true, .failure_mm2 = 50,
       .wear = CURVE({0, 0.1}, {50, 5}), .load_exponent = 4,
-      .flakes = SIZES({100, 1}, {500, 9}), .dent_chance = CURVE({0, 0})}};
-  flakes_Plug plugs[] = {
-      {.passage = 0, .capture = CURVE({0, 0.5}), .gap_um = 1500, .reach_percent = 60}};
-  flakes_Design design = {
-      .oil = {.density_kg_m3 = 980, .viscosity = CURVE({40, 25}, {100, 5})},
-      .zones = LIST(zones), .passages = LIST(passages), .parts = LIST(parts),
-      .plugs = LIST(plugs), .max_particles = 1000000};
+      .flakes = LIST(sizes), .dent_chance = CURVE({0, 0})}};
 
-  flakes_GearboxOrProblem made = flakes_Gearbox_new(&design, 1);
-  if (made.kind != flakes_GearboxOrProblem_ok) return 1;
+  // Each layout has one plug, in a different passage.
+  const char *names[] = {"case drain", "pump inlet"};
+  flakes_Plug drain[] = {{.passage = 0, .capture = CURVE({0, 0.5}), .gap_um = 1500,
+                          .reach_percent = 60}};
+  flakes_Plug inlet[] = {drain[0]};
+  inlet[0].passage = 1;
+  flakes_Layout layouts[] = {{LIST(drain)}, {LIST(inlet)}};
 
-  flakes_Leg cruise = {.seconds = 50 * 3600, .torque = 1, .speed = 1, .pump = 1, .oil_celsius = 90};
-  flakes_NothingOrProblem flown = flakes_Gearbox_fly(&made.ok, (flakes_LegSlice){&cruise, 1});
-  if (flown.kind != flakes_NothingOrProblem_ok) return 1;
+  flakes_Pit pits[] = {{.part = 0, .area_mm2 = 1}};
+  flakes_Leg flight[] = {{.seconds = 3600, .torque = 1, .speed = 1, .pump = 1, .oil_celsius = 90}};
+  flakes_Study study = {
+      .design = {.oil = {.density_kg_m3 = 980, .viscosity = CURVE({40, 25}, {100, 5})},
+                 .zones = LIST(zones), .passages = LIST(passages), .parts = LIST(parts),
+                 .filters = LIST(filters), .max_particles = 1000000},
+      .layouts = LIST(layouts), .pits = LIST(pits), .first_seed = 0, .seed_count = 20,
+      .schedule = {.flight = LIST(flight), .max_flights = 1000, .flights_per_oil_change = 50},
+      .needed_notice_seconds = 50 * 3600};
 
-  flakes_Report report = flakes_Gearbox_report(&made.ok);
-  flakes_PlugReport plug = report.plugs.data[0];
-  if (plug.is_warning) printf("warned after %.1f hours\n", plug.warning_times.data[0] / 3600.0);
+  flakes_FindingsOrStudyProblem result = flakes_run_study(&study);
+  if (result.kind == flakes_FindingsOrStudyProblem_failed) {
+    flakes_Text message = flakes_StudyProblem_message(&result.failed);
+    fprintf(stderr, "%.*s\n", (int)message.size, message.data);
+    flakes_drop_Text(&message);
+    return 1;
+  }
 
-  flakes_drop_Report(&report);
-  flakes_drop_Gearbox(&made.ok);
+  for (size_t i = 0; i < result.ok.summaries.size; i++) {
+    flakes_Summary summary = result.ok.summaries.data[i];
+    printf("%s: %" PRId64 " timely, %" PRId64 " late, %" PRId64 " missed\n", names[summary.layout],
+           summary.timely, summary.late, summary.missed);
+  }
+  printf("best: %s\n", names[result.ok.ranking.data[0]]);
+  flakes_drop_Findings(&result.ok);
 }
 ```
 
-| `flakes_Gearbox_…` | What it does |
-|-|-|
-| `new` | Makes a gearbox from a design and a seed |
-| `fly` | Runs it through legs, each with a torque, speed, pump delivery and oil temperature |
-| `change_oil`, `clean_plug`, `replace_filter` | Drains the particles that are in that one thing |
-| `set_flows` | Reroutes the oil, as when a jet blocks |
-| `start_pit` | Makes a part's damage a given area, before, between or after flights. It refuses an area below the part's present damage, including its dents, since nothing repairs a part |
-| `report` | Gives warning times, catches, damage, failure times and where each part's flakes are |
-| `particles` | Lends every particle's source, size and state, until the gearbox next changes |
+Build the library, and then compile and run the study.
 
-A bad number comes back as a `flakes_Problem`, which `flakes_Problem_message` puts in words. Free
-each gearbox, report and message once, and use a gearbox on one thread at a time.
+    stet release flakes.stet --lib c -o out
+    cc -iquote out study.c out/libflakes.a -o out/study
+    out/study
 
-## Compare layouts
-Plugs compete for the same flakes, and a few seeds mislead. So `flakes_run_study` flies a new
-gearbox for each layout, pit and seed, up to a million trials in all.
-[demo_study.h](hosts/c/demo_study.h) has a study, and [compare_plugs.c](hosts/c/compare_plugs.c)
-shows the call.
+It prints this:
 
-A `flakes_Study` has a design (whose own plugs are ignored), layouts of plugs, pits, a range of
-seeds, the notice that you need and a schedule. The schedule is one flight, the most flights to fly,
-and the intervals for oil changes, plug cleanings and new filters. A trial ends with the flight in
-which a part fails, with the last flight, or when `max_particles` stops it.
+```text
+case drain: 20 timely, 0 late, 0 missed
+pump inlet: 17 timely, 3 late, 0 missed
+best: case drain
+```
 
-| Outcome | A part failed | When |
+The plug at the pump inlet does worse, because most of the large flakes sink in the sump before they
+reach it. The header, out/flakes.h, describes every record and its units.
+
+### Read the findings
+The `flakes_Findings` have three lists.
+- `trials` gives each trial's outcome, first failure, notice and first warning, with that plug's
+  catch, and the time at which it ended (`ended_at`).
+- `summaries` gives, for each layout and pit, the count of each outcome and of the trials that were
+  `warned_in_time`. It also has the least, 10th percentile, median and greatest notice of the trials
+  with a failure.
+- `ranking` orders the layouts by most trials that are timely or warned in time, then fewest missed,
+  fewest plugs and your order. Timely and warned in time count alike, even in a tie.
+
+A trial ends with the flight in which a part fails, or with the last flight. It's stopped sooner if
+it would go over the design's `max_particles`, or past the clock's end at 2^63 − 1 s. Its notice is
+the time from the first warning to the first failure, including any time on the ground.
+
+| Outcome | A part failed | What happened |
 |-|-|-|
-| `timely` | yes | The first warning came at least the needed notice before the first failure |
-| `late` | yes | It came before the failure, but with less notice |
-| `missed` | yes | No warning came before the failure, so the notice is 0 |
-| `cut_short` | no | `max_particles` stopped the trial |
-| `warned_only` | no | A plug warned, and the flights ran out |
-| `quiet` | no | No plug warned, and the flights ran out |
-
-Notice is clock time, and includes time on the ground.
+| `timely` | yes | The first warning came at least the needed notice before the first failure. |
+| `late` | yes | It came before the failure, but with less notice. |
+| `missed` | yes | No warning came before the failure, so the notice is 0. |
+| `cut_short` | no | `max_particles` or the clock's end stopped the trial. |
+| `warned_only` | no | A plug warned, and the flights ran out. |
+| `quiet` | no | No plug warned, and the flights ran out. |
 
 A trial is also **warned in time** if no part failed, and its first warning came at least the needed
 notice before the trial ended. It may be `warned_only` or `cut_short`. Such a trial doesn't show
 that a failure would have followed.
 
-The `flakes_Findings`, which you free with `flakes_drop_Findings`, have:
-- `trials`: each trial's outcome, first failure, notice and first warning, with that plug's catch,
-  and the time at which it ended (`ended_at`).
-- `summaries`: for each layout and pit, the count of each outcome and of the trials that were
-  `warned_in_time`, and the least, 10th percentile, median and greatest notice of the trials with a
-  failure.
-- `ranking`: the layouts by most trials that are timely or warned in time, then fewest missed,
-  fewest plugs and your order.
+A study may have up to a million trials, and it ignores the design's own plugs. Its schedule can
+change the oil, clean the plugs and replace the filters, each at its own interval. A study with a
+bad number is refused before anything is flown, with a message such as "layout 2, plug 1: gap_um
+must be from 1 to 1e9". [NOTES.md](NOTES.md) has the finer rules.
 
-A bad study is refused before anything is flown, with a `flakes_StudyProblem`.
-`flakes_StudyProblem_message` puts it in words, as in "layout 2, plug 1: gap_um must be from 1 to
-1e9". [NOTES.md](NOTES.md) has the exact rules.
+### Try a larger study
+The demo, [compare_plugs.c](hosts/c/compare_plugs.c), studies six layouts and four pits in a made-up
+helicopter gearbox. It then flies one last trial by hand, to show where the flakes went.
 
-A study runs on one core, and takes as long as flying its trials by hand: about 15 ms for each of
-the demo's. It holds one gearbox at a time. A million records took 116 MB, before their catches.
+    cc -O2 -iquote out hosts/c/compare_plugs.c out/libflakes.a -o out/compare_plugs
+    out/compare_plugs [SEEDS [FLIGHTS_PER_CLEANING]]
+
+By default it uses 20 seeds and never cleans a plug. That takes about ten seconds, and prints
+[these tables](hosts/c/compare_plugs.txt).
+
+## Fly one gearbox by hand
+To see more than a study records, make a gearbox and fly it yourself, as
+[fly_one.c](hosts/c/fly_one.c) does.
+
+| `flakes_Gearbox_…` | What it does |
+|-|-|
+| `new` | It makes a gearbox from a design and a seed. |
+| `fly` | It runs the gearbox through *legs*, each with a steady torque, speed, pump delivery and oil temperature. |
+| `change_oil`, `clean_plug`, `replace_filter` | Each of these *services* drains the particles that are in that one thing. |
+| `set_flows` | It reroutes the oil, as when a jet blocks. |
+| `start_pit` | It makes a part's damage a given area, before, between or after flights. It refuses an area below the part's present damage, including its dents, since nothing repairs a part. |
+| `report` | It gives warning times, catches, damage, failure times and where each part's flakes are. |
+| `particles` | It lends you every particle's source, size and state, until the gearbox next changes. |
+
+A bad measurement or position comes back as a `flakes_Problem`, which `flakes_Problem_message` puts
+in words. Free each gearbox, report, set of findings and message once, with its `flakes_drop_…`
+function, and use a gearbox on one thread at a time.
 
 ## The model
 - **Curves** are straight between their points, and level beyond their ends. A curve's length
@@ -143,20 +173,39 @@ the demo's. It holds one gearbox at a time. A million records took 116 MB, befor
 - **Plugs** catch only magnetic flakes. One warns while a flake on it is at least as large as its
   gap, or while the sum of the sizes on it, times its `reach_percent`, is at least its gap.
 - **Filters** catch any metal until they're full, and are then bypassed.
-- **Time** goes in whole seconds, and a particle moves at most once in each. So a zone holds a
-  particle up to a second longer than its flow alone would.
+- **Time** goes in whole seconds, and a particle moves at most once in each. So a zone with no floor
+  holds a particle up to a second longer than its flow alone would.
 - **Time on the ground** is a leg like any other. Particles still settle, and the clock counts every
   second. Once nothing can wear or move, the rest of a leg costs next to nothing.
 
-On one core, 5,000 hours of a gearbox with 50 parts and 2 million particles took 10 s and 84 MB.
-Only suspended particles cost time, so a design with nothing to catch them is much slower. You can
-take a report after every flight, since its cost doesn't grow with the particles. An oil change, a
-cleaned plug or a new filter goes through them all, which took 3 to 6 ms at that size.
+## Speed
+A study runs on one core, and is no slower than flying its trials by hand. Each of the demo's takes
+about 20 ms. It holds one gearbox at a time, and a million records took 116 MB, before their
+catches.
+
+Flying 5,000 hours of a gearbox with 50 parts and 2 million particles took 10 s and 84 MB. Each
+suspended particle costs time in every second, so a design with nothing to catch them is much
+slower. You can take a report after every flight, since its cost doesn't grow with the particles.
+
+## Known limits
+- **Frequent services are slow,** because each service goes through every particle. With 2.1 million
+  particles, cleaning six plugs after each of 5,000 flights took 143 s in place of 2.
+- **Short legs are slow,** because each leg has a cost of its own. The demo's flight as 3,600 legs
+  of a second takes about five times as long.
+- **A zone with a floor can hold a flake much too long,** because settling and lifting each take a
+  second at least. A zone of 0.4 L, with a floor of 80 cm², a `lift` of 1 and a flow of 4 L/min,
+  holds a steel flake of 1,000 µm for 22 s on average, in place of 6.
+- **Flows that differ by just 1% may be accepted or refused,** by rounding. A zone's flows in and
+  out have to agree to within 1%, so stay clear of that edge.
+- **A part's `kind` that's neither gear nor bearing aborts the caller.** It doesn't come back as a
+  problem.
+- **The demo's last trial never cleans its plug,** whatever interval you give. Only the demo's study
+  follows that interval.
 
 ## What's proved
-These hold for every design, seed and call that returns. The flakes.h from `stet release` lists the
-claims beside each function, as proved. `stet build` proves nothing, so its header calls them all
-unproved.
+The library is written in Stet, whose compiler proves the rules below for every design, seed and
+call that returns. The flakes.h from `stet release` lists these claims beside each function, as
+proved. `stet build` proves nothing, so its header calls them all unproved.
 
 - **No particle is lost.** No call loses one, changes its source or size, or brings back a drained
   one. Its source is a part of your design, and its type gives it exactly one of the four states.
@@ -202,23 +251,39 @@ unproved.
   The ranking lists each layout once, by most trials that are timely or warned in time, then fewest
   missed, fewest plugs and your order.
 
+## What's only tested
 The proofs don't say that anything wears, dents or moves, so a gearbox that never wore would meet
-them all. These are only tested:
-- That parts wear and are dented, and that particles move and are caught, at the rates that your
-  design and each leg give. rates.tests compares them with numbers that were worked out by hand.
-- That what a part counts as worn is the damage that grew under load, the formula for its flakes'
-  area, and that each size gets its share, however they're listed. shedding.tests tries drawn lists.
-- That flowing oil never leaves a particle stranded, where its zone's `lift` lets it rise.
-- That a time is the exact second within a longer call, and the formula for a catch's area.
-- That a trial's gearbox is made, flown, serviced and stopped just as it would be by hand, and that
-  its catch is from the flight in which the plug first warned. by_hand.tests compares studies with
-  a plain model.
-- That a gearbox pitted before its first flight flies just as one with that initial damage does.
-- Which designs, flows and studies are accepted, and which fault a refusal names.
-- That a seed repeats its results, however the flying or parking is split into calls, and that
-  nothing would have happened in the seconds that a leg skips.
-- The calls from C, that a report takes no longer with more particles, that long lists and time on
-  the ground cost little, and a study's speed and memory.
+them all. Tests alone check the following.
+- Parts wear and are dented, and particles move and are caught, at the rates that your design and
+  each leg give, within the limits above. rates.tests compares them with numbers that were worked
+  out by hand.
+- What a part counts as worn is the damage that grew under load, and each size gets its share,
+  however the sizes are listed. shedding.tests tries generated lists.
+- The formulas for the area of a part's flakes and of a filter's catch are right.
+- Flowing oil never leaves a particle stranded, where its zone's `lift` lets it rise.
+- A recorded time is the exact second, even within a longer call.
+- A trial's gearbox is made, flown, serviced and stopped just as it would be by hand, and its catch
+  is from the flight in which the plug first warned. by_hand.tests compares studies with a plain
+  model.
+- A gearbox that's pitted before its first flight flies just as one with that initial damage does.
+- The right designs, flows and studies are accepted, and a refusal names the right fault.
+- A seed repeats its results, however the flying or parking is split into calls, and nothing would
+  have happened in the seconds that a leg skips.
+- The calls work from C, and the study above prints what's shown.
+- A report takes no longer with more particles, and long curves, many rows of sizes and time on the
+  ground cost little. A study is no slower than its trials by hand, and keeps no finished trial's
+  particles.
 
 Indexes and arithmetic are checked at run time. If such a check fails, or memory runs out, the C
 program aborts, unless it made the call inside `flakes_TRY`.
+
+## Work on the library
+flakes.stet has the calls that C sees, with their claims, and model/ has the code behind them. To
+follow the simulation, start at model/machine_second.stet, which shows what one second does. To
+follow a study, read study.stet, schedule.stet and trial.stet there.
+
+The .tests files beside flakes.stet go through the calls that C has. Most cover one subject, and
+rules.tests tries the rules in NOTES.md on generated service lives. Those in model/ test one module
+each, and model/samples.tests has the gearboxes that they all share. The scripts in test/ run the C
+programs in hosts/c. A change has to pass `stet prove --thorough` and then
+`stet test --thorough --scripts`.

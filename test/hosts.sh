@@ -42,7 +42,16 @@ refuses 2 "$usage" 3 25 1
 refuses 1 'a study needs at least one layout, one pit and one seed' 0
 refuses 1 "the flights between services can't be negative" 3 -1
 
-sed -n '/^```c$/,/^```$/p' README.md | sed '/^```/d' > dist/first.c
-compile dist/first.c dist/first
-dist/first > dist/first.txt
-echo 'warned after 14.8 hours' | diff - dist/first.txt
+compile hosts/c/fly_one.c dist/fly_one
+dist/fly_one > dist/fly_one.txt
+echo 'warned after 14.8 hours' | diff - dist/fly_one.txt
+
+# Prints README.md's fenced block in this language.
+readme_block() {
+  sed -n '/^```'"$1"'$/,/^```$/p' README.md | sed '/^```/d'
+}
+
+readme_block c > dist/study.c
+compile dist/study.c dist/study
+dist/study > dist/study.txt
+readme_block text | diff - dist/study.txt

@@ -69,7 +69,8 @@ static bool has_failed(const flakes_Report *report) {
   return false;
 }
 
-// Flies one gearbox by hand, to see more than a study records. The caller frees the report.
+// Flies one gearbox by hand, to see more than a study records. It never cleans the plug, whatever
+// the study's interval. The caller frees the report.
 static flakes_Report fly_until_failure(int plug_passage, int pitted, uint64_t seed) {
   flakes_GearboxOrProblem made = new_helicopter(plug_passage, (flakes_Pit){pitted, 1}, seed);
   if (made.kind == flakes_GearboxOrProblem_failed) give_up(flakes_Problem_message(&made.failed));

@@ -81,7 +81,7 @@ static flakes_Point plug_capture[] = {{50, 0.02}, {1000, 0.7}};
 #define PLUG(place) \
   {.passage = (place), .capture = LIST(plug_capture), .gap_um = 1500, .reach_percent = 60}
 
-// Copies the sound parts into `parts`, for the caller to change, and returns a design that has them.
+// Copies the sound parts into `parts`, for the caller to change, and returns a design with them.
 static inline flakes_Design helicopter_with(flakes_Part parts[COUNT(sound_parts)]) {
   memcpy(parts, sound_parts, sizeof sound_parts);
   flakes_Design design = helicopter;
